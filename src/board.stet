@@ -1,0 +1,105 @@
+// Where the dancers and the snow are, and what a move does to them.
+import ./snow
+import ./town { Junction, Street }
+
+// Dancers are numbered from 0 in the order that they were placed.
+pub type Move = place(Junction) | walk(dancer: Size, street: Size)
+
+pub type Board {
+  pub readonly streets: List<Street>,
+  // How many dancers there are, counting those who haven't been placed.
+  pub readonly troupe: Size,
+  pub readonly dancers: List<Junction>,
+  pub readonly frozen: List<Bool>,
+} where frozen.size == streets.size
+  claim @dancers.size <= @troupe
+  // Snow returns at once, so it's never waiting at an unguarded junction.
+  claim snow.is_settled(@streets, @dancers, @frozen)
+
+pub fn Board.new(streets: [Street], troupe: Size) -> Board {
+  claim result.streets == streets and result.troupe == troupe
+  claim result.dancers.is_empty() and every is_frozen in result.frozen { is_frozen }
+
+  Board { streets, troupe, dancers: [], frozen: List.filled(streets.size, true) }
+}
+
+pub fn Board.is_clear(self) -> Bool {
+  claim result == every is_frozen in @frozen { not is_frozen }
+
+  not @frozen.has(true)
+}
+
+pub fn Board.allows(self, move: Move) -> Bool {
+  match move {
+    :place(junction) => @dancers.size < @troupe and @streets.any(street => street.touches(junction))
+    :walk(dancer, street) => dancer < @dancers.size
+      and street < @streets.size
+      and @streets[street].touches(@dancers[dancer])
+  }
+}
+
+// Returns the board after the move, once the snow has answered it.
+pub fn Board.after(self, move: Move) -> Board {
+  require @allows(move)
+
+  claim result.streets == @streets and result.troupe == @troupe
+  claim if move is :place(junction) {
+    result.dancers == @dancers + [junction] and result.frozen == @frozen
+  }
+
+  // Only that dancer moves, and goes from one end of the street to the other.
+  claim if move is :walk(dancer, walked) {
+    result.dancers == @dancers.with_item_at(dancer, result.dancers[dancer])
+      and (@streets[walked] == Street { from: @dancers[dancer], to: result.dancers[dancer] }
+        or @streets[walked] == Street { from: result.dancers[dancer], to: @dancers[dancer] })
+  }
+
+  // With the walked street cleared, the frozen streets are exactly those that connect to snow.
+  claim if move is :walk(_, walked) {
+    every street in 0..@streets.size {
+      result.frozen[street] == snow.connects_to_snow(
+        street,
+        @streets,
+        result.dancers,
+        @frozen.with_item_at(walked, false),
+      )
+    }
+  }
+
+  // No street thaws unless it's walked.
+  claim every street in 0..@streets.size {
+    if @frozen[street] and not result.frozen[street] {
+      move is :walk(_, walked) and walked == street
+    }
+  }
+
+  var dancers = copy @dancers, frozen = copy @frozen
+  match move {
+    :place(junction) => dancers.push(junction)
+    :walk(dancer, street) => {
+      dancers[dancer] = @streets[street].far_end(dancers[dancer])
+      frozen[street] = false
+      frozen = snow.spread(@streets, dancers, frozen)
+    }
+  }
+
+  Board { ..self, dancers, frozen }
+}
+
+// Returns the clear streets that the move would give back to the snow.
+pub fn Board.losses(self, move: Move) -> List<Size> {
+  require @allows(move)
+
+  claim every street: Size {
+    result.has(street)
+      == (street < @streets.size and not @frozen[street] and @after(move).frozen[street])
+  }
+
+  next = @after(move)
+  var lost = List<Size>()
+  for street in 0..@streets.size {
+    if not @frozen[street] and next.frozen[street] { lost.push(street) }
+  }
+
+  lost
+}
