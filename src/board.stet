@@ -29,6 +29,14 @@ pub fn Board.is_clear(self) -> Bool {
   not @frozen.has(true)
 }
 
+pub fn Board.has_snow_at(self, junction: Junction) -> Bool {
+  for index, street in @streets {
+    if @frozen[index] and street.touches(junction) { return true }
+  }
+
+  false
+}
+
 pub fn Board.allows(self, move: Move) -> Bool {
   match move {
     :place(junction) => @dancers.size < @troupe and @streets.any(street => street.touches(junction))

@@ -2,6 +2,11 @@
 
 pub data Junction { x: Int, y: Int }
 
+// How far apart two junctions are along the grid, whether or not there are streets that way.
+pub fn Junction.distance_to(self, other: Junction) -> Int {
+  (@x - other.x).abs() + (@y - other.y).abs()
+}
+
 // A street can be walked either way.
 pub data Street { from: Junction, to: Junction }
 
@@ -9,4 +14,15 @@ pub fn Street.touches(self, junction: Junction) -> Bool { @from == junction or @
 
 pub fn Street.far_end(self, near: Junction) -> Junction {
   if @from == near { @to } else { @from }
+}
+
+// Returns each junction that has a street, once.
+pub fn junctions(streets: [Street]) -> List<Junction> {
+  var found = List<Junction>()
+  for street in streets {
+    found.push_unique(street.from)
+    found.push_unique(street.to)
+  }
+
+  found
 }
