@@ -91,7 +91,7 @@ pub fn Board.after(self, move: Move) -> Board {
     }
   }
 
-  Board { ..self, dancers, frozen }
+  Board { streets: @streets, troupe: @troupe, dancers, frozen }
 }
 
 // Returns the clear streets that the move would give back to the snow.

@@ -1,0 +1,59 @@
+// A town, with a troupe and a sweep that shows the troupe is large enough.
+import random
+import ./board { Board, Move }
+import ./generate { Scale }
+import ./sweep
+import ./town { Street }
+
+// How many more dancers the troupe has than the sweep uses.
+const spare_dancers = 2
+
+// How many street plans to draw in search of one with its scale's par.
+const max_plans = 40
+
+pub type Puzzle {
+  pub readonly name: Text,
+  pub readonly streets: List<Street>,
+  pub readonly sweep: List<Move>,
+  // How many dancers the sweep uses.
+  pub readonly par: Size,
+  pub readonly troupe: Size,
+}
+  claim @par <= @troupe
+  claim is_solution(@sweep, @streets, @troupe, @par)
+
+// Whether the moves are all allowed, never lose ground, and leave the town clear with `par` dancers
+// on it.
+fn is_solution(moves: [Move], streets: [Street], troupe: Size, par: Size) -> Bool {
+  var board = Board.new(streets, troupe)
+  for move in moves {
+    if not board.allows(move) or not board.losses(move).is_empty() { return false }
+    board = board.after(move)
+  }
+
+  board.is_clear() and board.dancers.size == par
+}
+
+// The search isn't trusted, so its sweep is played out under the real rules before anyone sees the
+// town.
+pub fn Puzzle.new(name: Str, streets: [Street]) -> Puzzle {
+  moves = sweep.find(streets)
+  par = moves.count(move => move is :place(_))
+  troupe = par + spare_dancers
+  if not is_solution(moves, streets, troupe, par) { panic("the sweep doesn't clear the town") }
+  Puzzle { name, streets, sweep: moves, par, troupe }
+}
+
+// The same scale and number always give the same puzzle.
+pub fn Puzzle.numbered(scale: Scale, number: u32) -> Puzzle {
+  var rng = random.stream(number, Int(scale))
+  name = generate.name(edit rng)
+  for _ in 1..max_plans {
+    puzzle = Puzzle.new(name, generate.streets(scale, edit rng))
+    if puzzle.par == scale.par { return puzzle }
+  }
+
+  Puzzle.new(name, generate.streets(scale, edit rng))
+}
+
+pub fn Puzzle.start(self) -> Board { Board.new(@streets, @troupe) }

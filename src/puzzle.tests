@@ -1,0 +1,44 @@
+import ./sketch { at, fork, lane, streets_of }
+import ./town { junctions }
+
+test "any number gives a town of the right size and par, with dancers to spare" (
+  scale: Scale,
+  number: u32,
+) {
+  puzzle = Puzzle.numbered(scale, number)
+  expect junctions(puzzle.streets).size == scale.junctions
+  expect Set.of(puzzle.streets).size == puzzle.streets.size
+  expect puzzle.par == scale.par and puzzle.troupe == scale.par + 2
+  for street in puzzle.streets {
+    expect street.from.distance_to(street.to) == 1
+    expect 0 <= street.from.x <= street.to.x < scale.columns
+    expect 0 <= street.from.y <= street.to.y < scale.rows
+  }
+}
+
+test "a number always gives the same town, and the next gives another" {
+  scale = each(Scale.all)
+  expect Puzzle.numbered(scale, 7) == Puzzle.numbered(scale, 7)
+  expect Puzzle.numbered(scale, 7).streets != Puzzle.numbered(scale, 8).streets
+}
+
+test "the check rejects a sweep that's unfinished, illegal, miscounted or leaky" {
+  streets = streets_of(lane)
+  moves: List<Move> = [:place(at(0, 0)), :walk(0, 0), :walk(0, 1), :walk(0, 2)]
+  expect is_solution(moves, streets, 1, 1)
+  expect not is_solution(moves[..3], streets, 1, 1)
+  expect not is_solution(moves, streets, 0, 1)
+  expect not is_solution(moves, streets, 2, 2)
+
+  // This does clear the fork, but only after losing its first street.
+  leaky: List<Move> = [
+    :place(at(0, 0)),
+    :walk(0, 0),
+    :walk(0, 1),
+    :place(at(1, 0)),
+    :walk(0, 1),
+    :walk(0, 0),
+    :walk(1, 2),
+  ]
+  expect not is_solution(leaky, streets_of(fork), 2, 2)
+}
