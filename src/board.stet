@@ -91,7 +91,7 @@ pub fn Board.after(self, move: Move) -> Board {
     }
   }
 
-  Board { streets: @streets, troupe: @troupe, dancers, frozen }
+  Board { streets: copy @streets, troupe: @troupe, dancers, frozen }
 }
 
 // Returns the clear streets that the move would give back to the snow.

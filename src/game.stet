@@ -1,0 +1,112 @@
+// One attempt at a puzzle. A move that would lose ground is held back as a leak, until the player
+// insists.
+import ./board { Board, Move }
+import ./puzzle { Puzzle }
+
+// A move that hasn't been made, and the cleared streets that it would lose.
+pub data Leak { move: Move, lost: List<Size> }
+
+pub table Ribbon | rank: Int {
+  gold           | 3
+  silver         | 2
+  green          | 1
+}
+
+// The ribbon for clearing a town with this many dancers.
+pub fn ribbon_for(dancers: Size, par: Size) -> Ribbon {
+  claim (result is :gold) == (dancers <= par)
+
+  if dancers <= par { :gold } else if dancers == par + 1 { :silver } else { :green }
+}
+
+pub proof fn fewer_dancers_are_never_worse(fewer: Size, more: Size, par: Size) {
+  require fewer <= more
+
+  claim ribbon_for(fewer, par).rank >= ribbon_for(more, par).rank
+}
+
+pub type Game {
+  pub readonly puzzle: Puzzle,
+  pub readonly board: Board,
+  pub readonly leak: Leak? = none,
+  // The board before each move. They're shared, since the screen copies the game for every key.
+  pub readonly past: List<Frozen<Board>> = [],
+}
+  // The player has the town and the troupe that the sweep was checked with.
+  claim @board.streets == @puzzle.streets and @board.troupe == @puzzle.troupe
+  claim every earlier in @past {
+    earlier.streets == @puzzle.streets and earlier.troupe == @puzzle.troupe
+  }
+  // A leak is never out of date.
+  claim if @leak is some(shown) {
+    @board.allows(shown.move) and is_accurate(shown, @board, @board.after(shown.move))
+  }
+
+spec fn is_accurate(leak: Leak, before: Board, after: Board) -> Bool {
+  before.frozen.size == after.frozen.size and every street, was_frozen in before.frozen {
+    leak.lost.has(street) == (not was_frozen and after.frozen[street])
+  }
+}
+
+pub fn Game.new(puzzle: Puzzle) -> Game { Game { puzzle, board: puzzle.start() } }
+
+// Makes the move if it loses nothing, and otherwise only records its leak.
+pub fn Game.attempt(edit self, move: Move) {
+  require @board.allows(move)
+
+  claim every street, was_frozen in old @board.frozen { was_frozen or not @board.frozen[street] }
+  claim if (old @board).losses(move).is_empty() {
+    @board == (old @board).after(move)
+      and @leak is none
+      and @past == old @past + [Frozen.of(old @board)]
+  } else {
+    @board == old @board and @past == old @past and @leak is some(shown) and shown.move == move
+  }
+
+  lost = @board.losses(move)
+  if not lost.is_empty() {
+    @leak = Leak { move, lost }
+    return
+  }
+
+  @leak = none
+  @past.push(Frozen.of(@board))
+  @board = @board.after(move)
+}
+
+// Makes the move whose leak is showing, if there is one.
+pub fn Game.insist(edit self) {
+  claim every street, was_frozen in old @board.frozen {
+    (not was_frozen and @board.frozen[street])
+      == (old @leak is some(shown) and shown.lost.has(street))
+  }
+
+  claim if old @leak is some(shown) {
+    @board == (old @board).after(shown.move) and @past == old @past + [Frozen.of(old @board)]
+  }
+
+  shown = @leak.take() else return
+  @past.push(Frozen.of(@board))
+  @board = @board.after(shown.move)
+}
+
+pub fn Game.back_away(edit self) {
+  claim @leak is none and @board == old @board and @past == old @past
+
+  @leak = none
+}
+
+// Takes back the latest move, if there is one.
+pub fn Game.undo(edit self) {
+  claim if not (old @past).is_empty() { old @past == @past + [Frozen.of(@board)] }
+
+  @leak = none
+  if @past.pop() is some(earlier) { @board = earlier.value }
+}
+
+pub fn Game.ribbon(self) -> Ribbon? {
+  claim (result is not none) == every is_frozen in @board.frozen { not is_frozen }
+  claim if result is some(won) { won == ribbon_for(@board.dancers.size, @puzzle.par) }
+
+  if @board.is_clear() { ribbon_for(@board.dancers.size, @puzzle.par) } else { none }
+}
