@@ -1,0 +1,46 @@
+import ./board { Move }
+import ./generate { Scale }
+import ./puzzle { Puzzle }
+import ./sketch { at, fork, streets_of }
+
+fn picture(moves: [Move], marks: Marks) -> Text {
+  var board = Board.new(streets_of(fork), 4), frame = Frame.new((23, 3))
+  for move in moves { board = board.after(move) }
+  draw(edit frame, board, marks)
+  frame.text().lines().map(line => "|{line}".trim_end().replace("\\", "/")).join("\n")
+}
+
+test "a new town is all snow, and the cursor is in brackets" {
+  expect picture([], Marks { cursor: at(1, 1) }) == """
+    |  ░*░░░░░░░*░░░░░░░*░
+    |          ░░░
+    |         [░*░]
+    """
+}
+
+test "a cleared street is a line, and the leader's arms are up" {
+  expect picture([:place(at(0, 0)), :walk(0, 0), :place(at(1, 1))], Marks { leader: 0 }) == """
+    |   o━━━━━/\{1}/░░░░░*░
+    |          ░░░
+    |          \{2}
+    """
+}
+
+test "a leak shows what would be lost, and where the snow would come from" {
+  marks = Marks { leak: Leak { move: :walk(0, 2), lost: [0] } }
+  expect picture([:place(at(0, 0)), :walk(0, 0)], marks) == """
+    |  xoxxxxxx\{1}<<<<<░*░
+    |          ░░░
+    |          ░*░
+    """
+}
+
+test "dancers share a junction, with the leader first" {
+  crowd = List.filled(4, Move.place(at(1, 0)))
+  expect picture(crowd[..3], Marks { leader: 1 }).contains("\{213}")
+  expect picture(crowd, Marks { leader: 3 }).contains("\{41+}")
+}
+
+test "the largest troupe has a costume each" (number: u32) {
+  expect Puzzle.numbered(Scale.city, number).troupe <= costumes.size
+}
