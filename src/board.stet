@@ -1,6 +1,6 @@
 // Where the dancers and the snow are, and what a move does to them.
 import ./snow
-import ./town { Junction, Street }
+import ./town { Direction, Junction, Street }
 
 // Dancers are numbered from 0 in the order that they were placed.
 pub type Move = place(Junction) | walk(dancer: Size, street: Size)
@@ -35,6 +35,13 @@ pub fn Board.has_snow_at(self, junction: Junction) -> Bool {
   }
 
   false
+}
+
+// Returns the street that leaves the junction in that direction.
+pub fn Board.street_from(self, junction: Junction, direction: Direction) -> Size? {
+  @streets.find_where(
+    street => street.touches(junction) and junction.faces(street.far_end(junction), direction)
+  )
 }
 
 pub fn Board.allows(self, move: Move) -> Bool {

@@ -1,16 +1,25 @@
-// stomp
+// stomp [--size SIZE] [--number N]
 //
-// Shows a screen on the terminal until the user quits.
+// Plays Stomp Winter Out of Town on the terminal until the player quits.
 import cli
 import io
 import screen_io { ScreenIo }
 import terminal
 import extra/term_ui as ui
 import ./app { App }
+import ./generate { Scale }
 import ./view
 
-// Counts key presses.
-data Options is cli.Cli {}
+// Stomp Winter Out of Town: a puzzle about clearing streets of snow that keeps creeping back.
+data Options {
+  size: Scale = :hamlet,  // how large a town to start in
+  number: u32?,           // which town of that size, instead of a random one
+}
+
+Options is cli.Cli { size as "--size", number as "--number N" }
+
+// A town that's picked at random gets a number that's short enough to tell a friend.
+const random_towns = 9999
 
 // How long the program has to finish after a signal such as SIGTERM.
 const time_to_stop = 5s
@@ -18,9 +27,11 @@ const time_to_stop = 5s
 // Takes over the terminal, runs the view until it ends, and then puts the terminal back.
 fn run_on_screen(edit app: App) -> ui.Ending {
   (ending, received) = terminal.full_screen(time_to_stop, screen => with ScreenIo = screen.io() {
-    ui.run(edit app, (edit draft, edit provider) => with ui.View = edit provider {
-      view.show(edit draft)
-    })
+    ui.run(
+      edit app,
+      ui.Options { uses_mouse: false, uses_alt: false },
+      (edit draft, edit provider) => with ui.View = edit provider { view.show(edit draft) },
+    )
   })
 
   // If a signal stopped the program, it exits by that signal once main has returned.
@@ -29,13 +40,12 @@ fn run_on_screen(edit app: App) -> ui.Ending {
 }
 
 fn main() -> u8 {
-  _ = cli.read<Options>("stomp") catch e { return cli.report(e) }
-  var app = App.new()
+  options = cli.read<Options>("stomp") catch e { return cli.report(e) }
+  var app = App.new(options.size, options.number else u32(1 + Random.below(random_towns)))
   ending = run_on_screen(edit app) catch e {
     return io.report(1, "stomp: can't use the terminal: {e}")
   }
 
-  // Save the user's work however it ended, but act on what they chose only after a quit.
   match ending {
     :quit => 0
     :interrupted => 130  // as a shell reports Ctrl-C

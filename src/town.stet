@@ -26,3 +26,15 @@ pub fn junctions(streets: [Street]) -> List<Junction> {
 
   found
 }
+
+pub table Direction | dx: Int | dy: Int {
+  north             | 0       | -1
+  east              | 1       | 0
+  south             | 0       | 1
+  west              | -1      | 0
+}
+
+// Whether `other` is straight ahead in that direction, at any distance.
+pub fn Junction.faces(self, other: Junction, direction: Direction) -> Bool {
+  (other.x - @x).sign() == direction.dx and (other.y - @y).sign() == direction.dy
+}
