@@ -3,15 +3,14 @@ import extra/term_ui as ui
 import extra/tui { Key, Style }
 import ./app { App }
 import ./costumes { costumes }
+import ./game { Game }
 import ./map { Marks }
+import ./sidebar { alarm, muted }
 import ./town { Direction }
 
 // The largest town needs this much room for its streets to show between its dancers.
 const min_columns = 76
 const min_rows = 20
-
-const muted = Style { dim: true }
-const alarm = Style { color: :numbered(203), bold: true }
 
 table keys_for(direction: Direction) -> [Key; 2] {
   :north => [:up, :char('k')]
@@ -63,7 +62,17 @@ fn show_game(app: App) {
   }
 
   header(app)
-  ui.canvas((edit frame) => map.draw(edit frame, app.game.board, marks))
+  ui.row(height: :fill, () => {
+    ui.canvas((edit frame) => map.draw(edit frame, app.game.board, marks))
+    sidebar.show(app.game.board, app.game.puzzle.par, marks.leader, () => {
+      if app.game.ribbon() is some(ribbon) {
+        sidebar.show_ribbon(ribbon)
+      } else if marks.leader is some(dancer) {
+        sidebar.show_choices(app.game.board, dancer)
+      }
+    })
+  })
+
   message(advice(app), if app.game.leak is none { Style {} } else { alarm })
   key_line([
     ("arrows", "move"),
@@ -101,7 +110,7 @@ fn key_line(keys: [(Str, Str)]) {
 }
 
 fn advice(app: App) -> Text {
-  if app.game.board.is_clear() { return "Spring has come to {app.game.puzzle.name}!" }
+  if app.game.board.is_clear() { return congratulations(app.game) }
   if app.game.leak is some(leak) {
     return "Leak! If this junction is left unguarded, snow takes back {streets(leak.lost.size)}, marked xxx. Press Enter to go anyway, or Esc to stay."
   }
@@ -115,6 +124,19 @@ fn advice(app: App) -> Text {
       "Choose a junction for {costumes[app.game.board.dancers.size].name}, and press Space."
     (none, :leader(dancer)) => "{costumes[dancer].name} is ready to stomp."
   }
+}
+
+fn congratulations(game: Game) -> Text {
+  used = game.board.dancers.size
+  verdict = if used > game.puzzle.par {
+    "It can be done with {game.puzzle.par}."
+  } else if used == game.puzzle.par {
+    "That matches the town record."
+  } else {
+    "That beats the town record!"
+  }
+
+  "Spring has come to {game.puzzle.name}! You used {used.with_noun("dancer", "dancers")}.\n{verdict}"
 }
 
 fn streets(count: Size) -> Text { count.with_noun("street", "streets") }

@@ -40,6 +40,28 @@ test "two dancers clear the first hamlet" {
   expect player.app.game == won
 }
 
+test "the ribbon goes by how many dancers came out" {
+  (extras, ribbon, verdict) =
+    each(("", "GOLD", "matches"), ("  ", "SILVER", "done with 2"), ("    ", "GREEN", "done with 2"))
+  var player = Player.new()
+  expect not player.press(to_the_fork).contains("RIBBON")
+  screen = player.press("  hjllk1l{extras}1k")
+  expect screen.contains(ribbon)
+    and screen.contains(verdict)
+    and screen.contains("9 of 9 streets clear")
+}
+
+test "the sidebar says what each move would do before it's tried" {
+  var player = Player.new()
+  expect player.press(" ").contains("→ refreezes behind you")
+  alone = player.press("u{to_the_fork}")
+  expect alone.contains("↑ loses 1 street")
+    and alone.contains("→ loses 2 streets")
+    and not alone.contains("↓")
+  guarded = player.press("  ")
+  expect guarded.contains("↑ safe to walk") and guarded.contains("→ clears a street")
+}
+
 test "the arrows do what hjkl do" {
   var arrows = Player.new(), letters = Player.new()
   expect arrows.press("\x1b[A \x1b[C\x1b[B  \x1b[D") == letters.press("k lj  h")
