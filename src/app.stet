@@ -1,5 +1,6 @@
 // The state of the interface, and what the player can do to it. This module knows nothing about the
 // screen.
+import ./demo { Demo }
 import ./game { Game }
 import ./generate { Scale }
 import ./puzzle { Puzzle }
@@ -17,6 +18,8 @@ pub type App {
   pub readonly game: Game,
   pub readonly focus: Focus,
   pub readonly notice: Notice? = none,
+  // While there's a demonstration, it's shown in place of the game.
+  pub demo: Demo? = none,
 }
 
 pub fn App.new(scale: Scale, number: u32) -> App {
@@ -110,4 +113,11 @@ pub fn App.undo(edit self) {
     now = @game.board.dancers.get(dancer)
     if now is none { @focus = :cursor(place) } else if now != place { @focus = :leader(dancer) }
   }
+}
+
+pub fn App.start_demo(edit self) {
+  claim @game.board == old @game.board and @game.past == old @game.past
+
+  @dismiss()
+  @demo = Demo.new(@game.puzzle)
 }

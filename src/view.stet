@@ -2,7 +2,9 @@
 import extra/term_ui as ui
 import extra/tui { Key, Style }
 import ./app { App }
+import ./board { Board }
 import ./costumes { costumes }
+import ./demo { Demo }
 import ./game { Game }
 import ./map { Marks }
 import ./sidebar { alarm, muted }
@@ -11,6 +13,8 @@ import ./town { Direction }
 // The largest town needs this much room for its streets to show between its dancers.
 const min_columns = 76
 const min_rows = 20
+
+const demo_beat = 600ms
 
 table keys_for(direction: Direction) -> [Key; 2] {
   :north => [:up, :char('k')]
@@ -28,6 +32,11 @@ pub fn show(edit app: App) {
       ui.text(
         "The dancers need {min_columns} columns and {min_rows} rows. Enlarge the window, or press q to quit."
       )
+    } else if app.demo is some(shown) {
+      header(app)
+      show_demo(shown, app.game.puzzle.par)
+      if edit app.demo is some(demo) { handle_demo_keys(edit demo) }
+      if ui.is_pressed(:escape) or ui.is_pressed(:char('d')) { app.demo = none }
     } else {
       show_game(app)
       handle_game_keys(edit app)
@@ -37,11 +46,11 @@ pub fn show(edit app: App) {
   if ui.is_pressed(:char('q')) { ui.quit() }
 }
 
+fn is_steered(direction: Direction) -> Bool { keys_for(direction).any(key => ui.is_pressed(key)) }
+
 fn handle_game_keys(edit app: App) {
   for direction in Direction.all {
-    for key in keys_for(direction) {
-      if ui.is_pressed(key) { app.steer(direction) }
-    }
+    if is_steered(direction) { app.steer(direction) }
   }
 
   for dancer, digit in "1234567".char_list() {
@@ -53,6 +62,7 @@ fn handle_game_keys(edit app: App) {
   if ui.is_pressed(:enter) { app.confirm() }
   if ui.is_pressed(:escape) { app.cancel() }
   if ui.is_pressed(:char('u')) or ui.is_pressed(:backspace) { app.undo() }
+  if ui.is_pressed(:char('d')) { app.start_demo() }
 }
 
 fn show_game(app: App) {
@@ -62,15 +72,12 @@ fn show_game(app: App) {
   }
 
   header(app)
-  ui.row(height: :fill, () => {
-    ui.canvas((edit frame) => map.draw(edit frame, app.game.board, marks))
-    sidebar.show(app.game.board, app.game.puzzle.par, marks.leader, () => {
-      if app.game.ribbon() is some(ribbon) {
-        sidebar.show_ribbon(ribbon)
-      } else if marks.leader is some(dancer) {
-        sidebar.show_choices(app.game.board, dancer)
-      }
-    })
+  show_board(app.game.board, app.game.puzzle.par, marks, () => {
+    if app.game.ribbon() is some(ribbon) {
+      sidebar.show_ribbon(ribbon)
+    } else if marks.leader is some(dancer) {
+      sidebar.show_choices(app.game.board, dancer)
+    }
   })
 
   message(advice(app), if app.game.leak is none { Style {} } else { alarm })
@@ -80,7 +87,54 @@ fn show_game(app: App) {
     ("tab/1-7", "switch dancer"),
     ("u", "undo"),
   ])
-  key_line([("q", "quit")])
+  key_line([("d", "demonstrate"), ("q", "quit")])
+}
+
+fn handle_demo_keys(edit demo: Demo) {
+  if not demo.is_paused and not demo.is_over() and ui.every("beat", demo_beat) { demo.step() }
+  if ui.is_pressed(:char(' ')) { demo.is_paused = not demo.is_paused }
+  if is_steered(:east) {
+    demo.is_paused = true
+    demo.step()
+  }
+
+  if is_steered(:west) {
+    demo.is_paused = true
+    demo.step_back()
+  }
+}
+
+fn show_demo(demo: Demo, par: Size) {
+  show_board(demo.board, par, Marks { leader: demo.mover() }, () => {
+    ui.label("DEMONSTRATION", style: Style { bold: true })
+    ui.label("move {demo.done} of {demo.sweep.size}{if demo.is_paused { ", paused" } else { "" }}")
+  })
+
+  message(commentary(demo), Style {})
+  key_line([("space", if demo.is_paused { "play" } else { "pause" }), ("←/→", "step")])
+  key_line([("esc", "back to your game"), ("q", "quit")])
+}
+
+fn commentary(demo: Demo) -> Text {
+  (some(dancer), some(purpose)) =
+    (demo.mover(), demo.purpose()) else return "The town's own troupe shows how it's done."
+  if demo.is_over() {
+    return "All clear with {demo.board.dancers.size} dancers, and no ground lost. Your turn!"
+  }
+
+  name = costumes[dancer].name
+  match purpose {
+    :joining => "{name} joins the dance."
+    :clearing => "{name} stomps a street clear."
+    :coming_to_help => "{name} is free, and hurries along the clear streets to help."
+  }
+}
+
+fn show_board(board: Board, par: Size, marks: Marks, below_troupe: fn()) {
+  ui.row(height: :fill, () => {
+    ui.canvas((edit frame) => map.draw(edit frame, board, marks))
+    sidebar.show(board, par, marks.leader, below_troupe)
+  })
 }
 
 fn header(app: App) {

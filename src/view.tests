@@ -106,6 +106,32 @@ test "Tab and the digits choose among the dancers on the map" {
   expect player.press("2 h\x1b").contains("Bramble is ready")
 }
 
+test "the demonstration clears the town by itself, wins nothing and leaves the game alone" {
+  var player = Player.new(each(Scale.all))
+  before = player.press(" ")
+  var screen = player.press("d")
+  for _ in player.app.game.puzzle.sweep {
+    expect not screen.contains("All clear")
+    player.session.advance(demo_beat)
+    screen = player.press("")
+  }
+
+  expect screen.contains("All clear with {player.app.scale.par} dancers")
+  expect not screen.contains("░") and not screen.contains("RIBBON")
+  expect player.press("\x1b") == before
+}
+
+test "the demonstration can be paused, and stepped both ways" {
+  var player = Player.new()
+  start = player.press("d ")
+  player.session.advance(10s)
+  expect player.press("h") == start and start.contains("move 0 of")
+  expect player.press("l").contains("Bramble joins the dance")
+  third = player.press("ll")
+  expect third.contains("move 3 of") and player.press("lh") == third
+  expect player.press("l".repeat(50)).contains("All clear")
+}
+
 test "a window that's too small says so, and takes no moves" {
   var player = Player.new()
   player.session.resize(each((75, 24), (80, 19)))
