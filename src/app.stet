@@ -1,7 +1,7 @@
 // The state of the interface, and what the player can do to it. This module knows nothing about the
 // screen.
 import ./demo { Demo }
-import ./game { Game }
+import ./game { Game, Ribbon }
 import ./generate { Scale }
 import ./puzzle { Puzzle }
 import ./town { Direction, Junction, junctions }
@@ -12,12 +12,19 @@ pub type Focus = cursor(Junction) | leader(Size)
 // What the latest key did, where the map alone doesn't make that plain.
 pub type Notice = no_street | nobody_left | snow_followed | lost(streets: Size)
 
+// A way to leave the game that's being played.
+pub type Departure = restart | next_town | next_size
+
 pub type App {
   pub readonly scale: Scale,
   pub readonly number: u32,
   pub readonly game: Game,
   pub readonly focus: Focus,
   pub readonly notice: Notice? = none,
+  // A departure that would throw away an unfinished game, and is waiting to be confirmed.
+  pub readonly question: Departure? = none,
+  // The best ribbon for each town that's been cleared.
+  pub readonly ribbons: Map<(Scale, u32), Ribbon> = Map(),
   // While there's a demonstration, it's shown in place of the game.
   pub demo: Demo? = none,
 }
@@ -27,10 +34,12 @@ pub fn App.new(scale: Scale, number: u32) -> App {
   App { scale, number, game: Game.new(puzzle), focus: :cursor(puzzle.streets[0].from) }
 }
 
-// Every action but `confirm` begins here, so a leak or a notice only lasts until the next one.
+// Every action but `confirm` begins here, so a leak, a notice or a question only lasts until the
+// next one.
 fn App.dismiss(edit self) {
   @game.back_away()
   @notice = none
+  @question = none
 }
 
 pub fn App.steer(edit self, direction: Direction) {
@@ -56,8 +65,15 @@ pub fn App.steer(edit self, direction: Direction) {
 
       @game.attempt(:walk(dancer, street))
       if @game.leak is none and @game.board.frozen[street] { @notice = :snow_followed }
+      if @game.ribbon() is some(won) {
+        keep_best(edit @ribbons.get_or_insert((@scale, @number), won), won)
+      }
     }
   }
+}
+
+fn keep_best(edit best: Ribbon, won: Ribbon) {
+  if won.rank > best.rank { best = won }
 }
 
 // Brings out the cursor, or places the next dancer if it's out already.
@@ -88,16 +104,44 @@ pub fn App.lead_next(edit self) {
   @lead(if @focus is :leader(dancer) { (dancer + 1) % @game.board.dancers.size } else { 0 })
 }
 
-// Goes ahead with the move whose leak is showing.
+// Goes ahead with whatever is on offer: a departure, a move that leaks, or the town after a cleared
+// one.
 pub fn App.confirm(edit self) {
-  leak = @game.leak else return
-  @notice = :lost(leak.lost.size)
-  @game.insist()
+  if @question is some(departure) {
+    @depart(departure)
+  } else if @game.leak is some(leak) {
+    @notice = :lost(leak.lost.size)
+    @game.insist()
+  } else if @game.board.is_clear() {
+    @depart(if @scale is :city { :next_town } else { :next_size })
+  }
 }
 
-// Backs away from a leak, or puts the cursor away.
-pub fn App.cancel(edit self) {
+pub fn App.ask_to_depart(edit self, departure: Departure) {
   @dismiss()
+  if @game.past.is_empty() or @game.board.is_clear() {
+    @depart(departure)
+  } else {
+    @question = departure
+  }
+}
+
+// Both the sizes and the numbers go round, so there's always a next one.
+fn App.depart(edit self, departure: Departure) {
+  (scale, number) = match departure {
+    :restart => (@scale, @number)
+    :next_town => (@scale, @number +% 1)
+    :next_size => (Scale.all[(Int(@scale) + 1) % Scale.all.size], @number)
+  }
+
+  self = App { ..App.new(scale, number), ribbons: @ribbons }
+}
+
+// Backs away from a leak or a question, or puts the cursor away.
+pub fn App.cancel(edit self) {
+  was_asking = @question is not none
+  @dismiss()
+  if was_asking { return }
   if @focus is :cursor(here)
       and @game.board.dancers.find_min_by(place => here.distance_to(place)) is some(nearest) {
     @focus = :leader(nearest)

@@ -5,9 +5,9 @@ import ./app { App }
 import ./board { Board }
 import ./costumes { costumes }
 import ./demo { Demo }
-import ./game { Game }
+import ./game { Game, Ribbon }
 import ./map { Marks }
-import ./sidebar { alarm, muted }
+import ./sidebar { alarm, muted, ribbon_color }
 import ./town { Direction }
 
 // The largest town needs this much room for its streets to show between its dancers.
@@ -63,6 +63,9 @@ fn handle_game_keys(edit app: App) {
   if ui.is_pressed(:escape) { app.cancel() }
   if ui.is_pressed(:char('u')) or ui.is_pressed(:backspace) { app.undo() }
   if ui.is_pressed(:char('d')) { app.start_demo() }
+  if ui.is_pressed(:char('r')) { app.ask_to_depart(:restart) }
+  if ui.is_pressed(:char('n')) { app.ask_to_depart(:next_town) }
+  if ui.is_pressed(:char('s')) { app.ask_to_depart(:next_size) }
 }
 
 fn show_game(app: App) {
@@ -80,14 +83,17 @@ fn show_game(app: App) {
     }
   })
 
-  message(advice(app), if app.game.leak is none { Style {} } else { alarm })
+  message(
+    advice(app),
+    if app.game.leak is none and app.question is none { Style {} } else { alarm },
+  )
   key_line([
     ("arrows", "move"),
     ("space", "new dancer"),
     ("tab/1-7", "switch dancer"),
     ("u", "undo"),
   ])
-  key_line([("d", "demonstrate"), ("q", "quit")])
+  key_line([("d", "demo"), ("r", "restart"), ("n", "next town"), ("s", "town size"), ("q", "quit")])
 }
 
 fn handle_demo_keys(edit demo: Demo) {
@@ -138,9 +144,15 @@ fn show_board(board: Board, par: Size, marks: Marks, below_troupe: fn()) {
 }
 
 fn header(app: App) {
-  ui.row(height: :fixed(2), gap: 2, padding: (1, 0), () => {
-    ui.label("Stomp Winter Out of {app.game.puzzle.name}", style: Style { bold: true })
+  ui.label(" Stomp Winter Out of {app.game.puzzle.name}", style: Style { bold: true })
+  ui.row(gap: 2, padding: (1, 0), () => {
     ui.label("{app.scale} no. {app.number}", style: muted)
+    for ribbon in Ribbon.all {
+      count = app.ribbons.count((_, won) => won == ribbon)
+      if count > 0 {
+        ui.label("{count} {ribbon}", style: Style { color: ribbon_color(ribbon) })
+      }
+    }
   })
 }
 
@@ -165,6 +177,16 @@ fn key_line(keys: [(Str, Str)]) {
 
 fn advice(app: App) -> Text {
   if app.game.board.is_clear() { return congratulations(app.game) }
+  if app.question is some(departure) {
+    offer = match departure {
+      :restart => "start this town again"
+      :next_town => "go to the next town"
+      :next_size => "go to a town of another size"
+    }
+
+    return "Give up this dance, and {offer}?\nPress Enter to go, or Esc to stay."
+  }
+
   if app.game.leak is some(leak) {
     return "Leak! If this junction is left unguarded, snow takes back {streets(leak.lost.size)}, marked xxx. Press Enter to go anyway, or Esc to stay."
   }
@@ -190,7 +212,7 @@ fn congratulations(game: Game) -> Text {
     "That beats the town record!"
   }
 
-  "Spring has come to {game.puzzle.name}! You used {used.with_noun("dancer", "dancers")}.\n{verdict}"
+  "Spring has come to {game.puzzle.name}! You used {used.with_noun("dancer", "dancers")}.\n{verdict} Press Enter to dance on, or r to try again."
 }
 
 fn streets(count: Size) -> Text { count.with_noun("street", "streets") }

@@ -1,5 +1,6 @@
 // A Session runs the view with no terminal.
 import random
+import ./board { Move }
 import ./generate { Scale }
 
 type Player { app: App, session: ui.Session }
@@ -130,6 +131,68 @@ test "the demonstration can be paused, and stepped both ways" {
   third = player.press("ll")
   expect third.contains("move 3 of") and player.press("lh") == third
   expect player.press("l".repeat(50)).contains("All clear")
+}
+
+test "a town keeps its best ribbon, which counts once" {
+  var player = Player.new()
+  expect player.press("{to_the_fork}  hjllk1l  1k").contains("1 silver")
+  gold = player.press("r{to_the_fork}{from_the_fork}uk")
+  expect gold.contains("1 gold") and not gold.contains("1 silver")
+  later = player.press("r{to_the_fork}  hjllk1l  1k\r")
+  expect later.contains("village no. 1  1 gold") and not later.contains("1 silver")
+}
+
+test "leaving an unfinished game has to be confirmed" {
+  (key, arrival) = each(("r", "hamlet no. 1"), ("n", "hamlet no. 2"), ("s", "village no. 1"))
+  var player = Player.new()
+  before = player.press("{to_the_fork} ")
+  expect player.press(key.repeat(2)).contains("Give up this dance")
+  expect player.press("\x1b") == before and player.press("\r") == before
+  expect player.press("{key}\r").contains(arrival) and player.app.game.past.is_empty()
+}
+
+test "sizes and numbers go round" {
+  var player = Player.new(:city, u32.max_value())
+  expect player.press("ns").contains("hamlet no. 0")
+}
+
+// Types what a player would to make the move.
+fn Player.make(edit self, move: Move) {
+  match move {
+    :place(goal) => {
+      if @app.focus is :leader(_) { _ = @press(" ") }
+      var rng = random.new(0)
+      while @app.focus != :cursor(goal) { _ = @press(["h", "j", "k", "l"][rng.below(4)]) }
+      _ = @press(" ")
+    }
+    :walk(dancer, street) => {
+      here = @app.game.board.dancers[dancer]
+      there = @app.game.board.streets[street].far_end(here)
+      key = if there.x < here.x {
+        "h"
+      } else if there.x > here.x {
+        "l"
+      } else if there.y < here.y {
+        "k"
+      } else {
+        "j"
+      }
+
+      _ = @press("{dancer + 1}{key}")
+    }
+  }
+}
+
+test "a player who copies the sweeps wins gold in each size of town, and goes on to more cities" {
+  var player = Player.new(:hamlet, u32(each(1..=3)))
+  for scale in [Scale.hamlet, Scale.village, Scale.town, Scale.city, Scale.city] {
+    expect player.app.scale == scale
+    for move in copy player.app.game.puzzle.sweep { player.make(move) }
+    expect player.press("").contains("GOLD")
+    _ = player.press("\r")
+  }
+
+  expect player.press("").contains("5 gold")
 }
 
 test "a window that's too small says so, and takes no moves" {
