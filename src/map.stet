@@ -4,6 +4,7 @@ import extra/tui { Frame, Style }
 import ./board { Board }
 import ./costumes { costumes }
 import ./game { Leak }
+import ./scenery
 import ./town { Junction, Street, junctions }
 
 // What to point out on the map.
@@ -18,6 +19,7 @@ const source_style = Style { color: :numbered(160), background: :numbered(153), 
 const group_width = 7
 const max_block_width = 12
 const max_block_height = 5
+const min_scenic_height = 4
 
 // Where the town's grid falls on the frame.
 data Layout { left: Int, top: Int, block_width: Int, block_height: Int }
@@ -44,11 +46,33 @@ fn Layout.cell(self, junction: Junction) -> (Int, Int) {
 pub fn draw(edit frame: Frame, board: Board, marks: Marks) {
   points = junctions(board.streets)
   layout = Layout.new(frame, points)
+  draw_scenery(edit frame, layout, board, points)
   for index, street in board.streets {
     draw_street(edit frame, layout, street, look_of(board, index, marks.leak))
   }
 
   for junction in points { draw_junction(edit frame, layout, board, junction, marks) }
+}
+
+// Fills each block that has junctions on at least three of its corners.
+fn draw_scenery(edit frame: Frame, layout: Layout, board: Board, points: [Junction]) {
+  if layout.block_height < min_scenic_height { return }
+  var blocks = List<Junction>()
+  for point in points {
+    for x in point.x - 1..=point.x { blocks.push_unique(Junction { x, y: point.y }) }
+  }
+
+  for block in blocks {
+    corners = points.filter(point => 0 <= point.x - block.x <= 1 and 0 <= point.y - block.y <= 1)
+    if corners.size < 3 { continue }
+    scenery.draw(
+      edit frame,
+      layout.cell(block),
+      (layout.block_width, layout.block_height),
+      variety: block.x + 2 * block.y + block.x * block.y / 3 + board.streets.size,
+      is_spring: not corners.any(corner => board.has_snow_at(corner)),
+    )
+  }
 }
 
 // A street's characters when it runs across the screen and when it runs down. A `source` is a

@@ -1,7 +1,7 @@
 import ./board { Move }
 import ./generate { Scale }
 import ./puzzle { Puzzle }
-import ./sketch { at, fork, streets_of }
+import ./sketch { at, fork, ring, streets_of }
 
 fn picture(moves: [Move], marks: Marks) -> Text {
   var board = Board.new(streets_of(fork), 4), frame = Frame.new((23, 3))
@@ -39,6 +39,20 @@ test "dancers share a junction, with the leader first" {
   crowd = List.filled(4, Move.place(at(1, 0)))
   expect picture(crowd[..3], Marks { leader: 1 }).contains("\{213}")
   expect picture(crowd, Marks { leader: 3 }).contains("\{41+}")
+}
+
+test "a block comes to life when the snow has left all of its corners" {
+  var board = Board.new(streets_of(ring), 2).after(:place(at(0, 0))).after(:place(at(0, 0)))
+  for street in [0, 2, 3, 1] {
+    var frame = Frame.new((30, 6))
+    draw(edit frame, board, Marks {})
+    expect frame.text().contains("|__|")
+    board = board.after(:walk(1, street))
+  }
+
+  var frame = Frame.new((30, 6))
+  draw(edit frame, board, Marks {})
+  expect frame.text().contains("|[]|")
 }
 
 test "the largest troupe has a costume each" (number: u32) {
