@@ -27,6 +27,7 @@ pub type App {
   pub readonly ribbons: Map<(Scale, u32), Ribbon> = Map(),
   // While there's a demonstration, it's shown in place of the game.
   pub demo: Demo? = none,
+  pub is_reading_help: Bool = false,
 }
 
 pub fn App.new(scale: Scale, number: u32) -> App {
@@ -164,4 +165,9 @@ pub fn App.start_demo(edit self) {
 
   @dismiss()
   @demo = Demo.new(@game.puzzle)
+}
+
+pub fn App.open_help(edit self) {
+  @dismiss()
+  @is_reading_help = true
 }

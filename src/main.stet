@@ -42,6 +42,7 @@ fn run_on_screen(edit app: App) -> ui.Ending {
 fn main() -> u8 {
   options = cli.read<Options>("stomp") catch e { return cli.report(e) }
   var app = App.new(options.size, options.number else u32(1 + Random.below(random_towns)))
+  app.open_help()
   ending = run_on_screen(edit app) catch e {
     return io.report(1, "stomp: can't use the terminal: {e}")
   }

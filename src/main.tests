@@ -40,7 +40,8 @@ test "it says so if there's no terminal" {
 test "the options choose the town" {
   run_as_written()
   Env.arguments = ["--size", "city", "--number", "4294967295"]
-  Stdin.after(1s, "q")
+  Stdin.after(1s, " ")
+  Stdin.after(2s, "q")
   expect main() == 0 and Stdout.out.contains("city no. 4294967295")
 }
 

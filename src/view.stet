@@ -6,6 +6,7 @@ import ./board { Board }
 import ./costumes { costumes }
 import ./demo { Demo }
 import ./game { Game, Ribbon }
+import ./help
 import ./map { Marks }
 import ./sidebar { alarm, muted, ribbon_color }
 import ./town { Direction }
@@ -32,6 +33,10 @@ pub fn show(edit app: App) {
       ui.text(
         "The dancers need {min_columns} columns and {min_rows} rows. Enlarge the window, or press q to quit."
       )
+    } else if app.is_reading_help {
+      help.show()
+      closing_keys: [Key; 4] = [:char(' '), :char('?'), :enter, :escape]
+      if closing_keys.any(key => ui.is_pressed(key)) { app.is_reading_help = false }
     } else if app.demo is some(shown) {
       header(app)
       show_demo(shown, app.game.puzzle.par)
@@ -63,6 +68,7 @@ fn handle_game_keys(edit app: App) {
   if ui.is_pressed(:escape) { app.cancel() }
   if ui.is_pressed(:char('u')) or ui.is_pressed(:backspace) { app.undo() }
   if ui.is_pressed(:char('d')) { app.start_demo() }
+  if ui.is_pressed(:char('?')) { app.open_help() }
   if ui.is_pressed(:char('r')) { app.ask_to_depart(:restart) }
   if ui.is_pressed(:char('n')) { app.ask_to_depart(:next_town) }
   if ui.is_pressed(:char('s')) { app.ask_to_depart(:next_size) }
@@ -93,7 +99,14 @@ fn show_game(app: App) {
     ("tab/1-7", "switch dancer"),
     ("u", "undo"),
   ])
-  key_line([("d", "demo"), ("r", "restart"), ("n", "next town"), ("s", "town size"), ("q", "quit")])
+  key_line([
+    ("d", "demo"),
+    ("r", "restart"),
+    ("n", "next town"),
+    ("s", "town size"),
+    ("?", "help"),
+    ("q", "quit"),
+  ])
 }
 
 fn handle_demo_keys(edit demo: Demo) {

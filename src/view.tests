@@ -195,6 +195,17 @@ test "a player who copies the sweeps wins gold in each size of town, and goes on
   expect player.press("").contains("5 gold")
 }
 
+test "the help page fits the smallest window, and the game waits behind it" {
+  var player = Player.new()
+  player.session.resize((min_columns, min_rows))
+  before = player.press(to_the_fork)
+  page = player.press("?lu")
+  expect page.contains("STOMP WINTER")
+    and page.contains("Press Space to dance")
+    and not page.contains("…")
+  expect player.press(each(" ", "?", "\r", "\x1b")) == before
+}
+
 test "a window that's too small says so, and takes no moves" {
   var player = Player.new()
   player.session.resize(each((75, 24), (80, 19)))
