@@ -241,3 +241,32 @@ test "whatever is typed, ground is lost only by Enter or undo, and Enter loses w
     screen = next_screen
   }
 }
+
+test "no keys break the screen or cut anything off it, from the smallest window up" (
+  scale: Scale,
+  number: u32,
+  seed: u32,
+  extra_columns: u8,
+  extra_rows: u8,
+) {
+  var player = Player.new(scale, number), rng = random.new(seed)
+  player.session.resize((min_columns + extra_columns, min_rows + extra_rows / 4))
+  _ = player.press("")
+  for _ in 0..60 {
+    events = player.session.active_events()
+    player.session.send_event(events[rng.below(events.size)])
+    player.session.advance(demo_beat)
+    expect not player.press("").contains("…")
+  }
+}
+
+test "the largest troupe and the whole of a city fit the smallest window" {
+  var player = Player.new(:city, u32(each(1..=5)))
+  player.session.resize((min_columns, min_rows))
+  expect player.press("").count("*") == Scale.city.junctions
+  for move in copy player.app.game.puzzle.sweep {
+    player.make(move)
+    screen = player.press("")
+    expect screen.contains("Puddle   green") and not screen.contains("…")
+  }
+}
