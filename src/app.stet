@@ -64,6 +64,7 @@ pub fn App.steer(edit self, direction: Direction) {
         return
       }
 
+      // allow(slow-guard): it looks at a few dozen streets, once for each key
       @game.attempt(:walk(dancer, street))
       if @game.leak is none and @game.board.frozen[street] { @notice = :snow_followed }
       if @game.ribbon() is some(won) {
@@ -90,6 +91,8 @@ pub fn App.call_dancer(edit self) {
     :leader(dancer) => @focus = :cursor(@game.board.dancers[dancer])
     :cursor(here) => {
       @focus = :leader(@game.board.dancers.size)
+
+      // allow(slow-guard): it looks at a few dozen streets, once for each key
       @game.attempt(:place(here))
     }
   }

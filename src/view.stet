@@ -206,7 +206,7 @@ fn advice(app: App) -> Text {
 
   match (app.notice, app.focus) {
     (some(:no_street), _) => "No street goes that way."
-    (some(:nobody_left), _) => "The whole troupe is out. Press u to undo."
+    (some(:nobody_left), _) => "The whole troupe is out on the streets already."
     (some(:snow_followed), _) => "The snow closed in right behind. To keep a street clear, leave another dancer on guard where it meets the snow."
     (some(:lost(count)), _) => "The snow took back {streets(count)}. Press u to undo."
     (none, :cursor(_)) =>
