@@ -15,3 +15,15 @@
 4. The troupe that I'm given is always large enough, and the demonstration really clears the town with it.
 5. I get a ribbon exactly when the whole town is clear, and using fewer dancers never gets me a worse one.
 6. Undoing a move, backing away from a leak or watching the demonstration never spoils my game.
+
+## Other rules
+- Any number of dancers may share a junction, and a dancer may be placed in the snow.
+- A hamlet is meant to take 2 dancers, a village 3, a town 4 and a city 5. If 40 street plans in a row
+  miss that, the last is used, with its own sweep and troupe.
+- A size and a number always give the same town. The number after 4294967295 is 0, and `s` goes from
+  a city back to a hamlet.
+- Once a town is clear its dancers stop, and Enter goes on to the next size, or from a city to the next city.
+- `r`, `n` and `s` ask before they throw away an unfinished game. `q` doesn't.
+- Only Enter confirms a leak, so a key that's held down can't. Any other action withdraws it.
+- Undo and the demonstration cost no ribbon. The tally counts each town's best ribbon once, until the program ends.
+- A window that's too small shows a message, and takes no moves until it's enlarged.
