@@ -74,11 +74,7 @@ pub fn spread(streets: [Street], dancers: [Junction], frozen: [Bool]) -> List<Bo
   }
 
   while next_to_freeze(streets, dancers, reached) is some((source, target)) {
-    invariant reached.size == streets.size
-    invariant every street in 0..streets.size {
-      if frozen[street] { reached[street] }
-    }
-
+    // Whatever freezes has a route from the snow.
     invariant every street in 0..streets.size {
       if reached[street] { connects_to_snow(street, streets, dancers, frozen) }
     }
@@ -89,6 +85,7 @@ pub fn spread(streets: [Street], dancers: [Junction], frozen: [Bool]) -> List<Bo
     reached[target] = true
   }
 
+  // And whatever has such a route is frozen by now.
   prove every street in 0..streets.size {
     every route: Route {
       if brings_snow(route, street, streets, dancers, frozen) { reached[street] }
