@@ -25,5 +25,7 @@
 - Once a town is clear its dancers stop, and Enter goes on to the next size, or from a city to the next city.
 - `r`, `n` and `s` ask before they throw away an unfinished game. `q` doesn't.
 - Only Enter confirms a leak, so a key that's held down can't. Any other action withdraws it.
+- Enter does nothing for the first tenth of a second of a leak or a question, so keys that are pasted
+  or arrive together can't answer one that hasn't been drawn.
 - Undo and the demonstration cost no ribbon. The tally counts each town's best ribbon once, until the program ends.
 - A window that's too small shows a message, and takes no moves until it's enlarged.

@@ -15,6 +15,10 @@ pub type Notice = no_street | nobody_left | snow_followed | lost(streets: Size)
 // A way to leave the game that's being played.
 pub type Departure = restart | next_town | next_size
 
+// How long a leak or a question has to be up before Enter answers it. Keys that arrive together are
+// handled with no drawing between them, and nobody can react to the screen any sooner than this.
+const glance = 100ms
+
 pub type App {
   pub readonly scale: Scale,
   pub readonly number: u32,
@@ -23,6 +27,8 @@ pub type App {
   pub readonly notice: Notice? = none,
   // A departure that would throw away an unfinished game, and is waiting to be confirmed.
   pub readonly question: Departure? = none,
+  // When the leak or the question came up. Times are counted from the start of the program.
+  pub readonly asked_at: Duration = 0s,
   // The best ribbon for each town that's been cleared.
   pub readonly ribbons: Map<(Scale, u32), Ribbon> = Map(),
   // While there's a demonstration, it's shown in place of the game.
@@ -43,7 +49,7 @@ fn App.dismiss(edit self) {
   @question = none
 }
 
-pub fn App.steer(edit self, direction: Direction) {
+pub fn App.steer(edit self, direction: Direction, now: Duration) {
   // An arrow key never loses ground, even if it's held down.
   claim every street, was_frozen in old @game.board.frozen {
     was_frozen or not @game.board.frozen[street]
@@ -66,7 +72,12 @@ pub fn App.steer(edit self, direction: Direction) {
 
       // allow(slow-guard): it looks at a few dozen streets, once for each key
       @game.attempt(:walk(dancer, street))
-      if @game.leak is none and @game.board.frozen[street] { @notice = :snow_followed }
+      if @game.leak is not none {
+        @asked_at = now
+      } else if @game.board.frozen[street] {
+        @notice = :snow_followed
+      }
+
       if @game.ribbon() is some(won) {
         keep_best(edit @ribbons.get_or_insert((@scale, @number), won), won)
       }
@@ -110,7 +121,8 @@ pub fn App.lead_next(edit self) {
 
 // Goes ahead with whatever is on offer: a departure, a move that leaks, or the town after a cleared
 // one.
-pub fn App.confirm(edit self) {
+pub fn App.confirm(edit self, now: Duration) {
+  if @is_asking() and now - @asked_at < glance { return }
   if @question is some(departure) {
     @depart(departure)
   } else if @game.leak is some(leak) {
@@ -121,12 +133,16 @@ pub fn App.confirm(edit self) {
   }
 }
 
-pub fn App.ask_to_depart(edit self, departure: Departure) {
+// Whether a leak or a question is waiting for an answer.
+pub fn App.is_asking(self) -> Bool { @game.leak is not none or @question is not none }
+
+pub fn App.ask_to_depart(edit self, departure: Departure, now: Duration) {
   @dismiss()
   if @game.past.is_empty() or @game.board.is_clear() {
     @depart(departure)
   } else {
     @question = departure
+    @asked_at = now
   }
 }
 
@@ -143,9 +159,9 @@ fn App.depart(edit self, departure: Departure) {
 
 // Backs away from a leak or a question, or puts the cursor away.
 pub fn App.cancel(edit self) {
-  was_asking = @question is not none
+  had_question = @question is not none
   @dismiss()
-  if was_asking { return }
+  if had_question { return }
   if @focus is :cursor(here)
       and @game.board.dancers.find_min_by(place => here.distance_to(place)) is some(nearest) {
     @focus = :leader(nearest)

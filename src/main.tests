@@ -50,3 +50,21 @@ test "a size or a number that doesn't exist is refused" {
   Env.arguments = [option, value]
   expect main() == 2
 }
+
+test "a leak is drawn, and nothing is lost, if Enter arrives along with the move" {
+  run_as_written()
+  Env.arguments = ["--number", "1"]
+  Stdin.after(1s, " k lj")
+  Stdin.after(2s, "l\r")
+  Stdin.after(3s, "q")
+  expect main() == 0 and Stdout.out.contains("Leak!") and not Stdout.out.contains("took")
+}
+
+test "Enter goes ahead with a leak that's been drawn" {
+  run_as_written()
+  Env.arguments = ["--number", "1"]
+  Stdin.after(1s, " k ljl")
+  Stdin.after(2s, "\r")
+  Stdin.after(3s, "q")
+  expect main() == 0 and Stdout.out.contains("Leak!") and Stdout.out.contains("took")
+}

@@ -54,8 +54,9 @@ pub fn show(edit app: App) {
 fn is_steered(direction: Direction) -> Bool { keys_for(direction).any(key => ui.is_pressed(key)) }
 
 fn handle_game_keys(edit app: App) {
+  now = ui.elapsed()
   for direction in Direction.all {
-    if is_steered(direction) { app.steer(direction) }
+    if is_steered(direction) { app.steer(direction, now) }
   }
 
   for dancer, digit in "1234567".char_list() {
@@ -64,14 +65,14 @@ fn handle_game_keys(edit app: App) {
 
   if ui.is_pressed(:tab) { app.lead_next() }
   if ui.is_pressed(:char(' ')) { app.call_dancer() }
-  if ui.is_pressed(:enter) { app.confirm() }
+  if ui.is_pressed(:enter) { app.confirm(now) }
   if ui.is_pressed(:escape) { app.cancel() }
   if ui.is_pressed(:char('u')) or ui.is_pressed(:backspace) { app.undo() }
   if ui.is_pressed(:char('d')) { app.start_demo() }
   if ui.is_pressed(:char('?')) { app.open_help() }
-  if ui.is_pressed(:char('r')) { app.ask_to_depart(:restart) }
-  if ui.is_pressed(:char('n')) { app.ask_to_depart(:next_town) }
-  if ui.is_pressed(:char('s')) { app.ask_to_depart(:next_size) }
+  if ui.is_pressed(:char('r')) { app.ask_to_depart(:restart, now) }
+  if ui.is_pressed(:char('n')) { app.ask_to_depart(:next_town, now) }
+  if ui.is_pressed(:char('s')) { app.ask_to_depart(:next_size, now) }
 }
 
 fn show_game(app: App) {
@@ -89,10 +90,7 @@ fn show_game(app: App) {
     }
   })
 
-  message(
-    advice(app),
-    if app.game.leak is none and app.question is none { Style {} } else { alarm },
-  )
+  message(advice(app), if app.is_asking() { alarm } else { Style {} })
   key_line([
     ("arrows", "move"),
     ("space", "new dancer"),

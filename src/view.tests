@@ -17,6 +17,12 @@ fn Player.press(edit self, keys: Str) -> Text {
   frame.text()
 }
 
+// Looks at the screen for a moment, and then presses Enter.
+fn Player.confirm(edit self) -> Text {
+  @session.advance(1s)
+  @press("\r")
+}
+
 // The first hamlet, where the cursor starts at C:
 //
 //     A-+ +
@@ -80,9 +86,34 @@ test "a held key stops at a leak, and Esc backs away" {
 test "Enter goes ahead with a leak, and u takes it back" {
   var player = Player.new()
   before = player.press(to_the_fork)
-  expect player.press("l\r").contains("The snow took back 2 streets")
+  _ = player.press("l")
+  expect player.confirm().contains("The snow took back 2 streets")
   expect not player.app.game.board.frozen.has(false)
   expect player.press("u") == before
+}
+
+test "Enter does nothing until a leak or a question has been up for a tenth of a second" {
+  (key, warning, outcome) = each(
+    ("l", "Leak!", "The snow took back 2 streets"),
+    ("r", "Give up this dance", "Choose a junction for Bramble"),
+  )
+  var player = Player.new()
+  _ = player.press(to_the_fork)
+  player.session.advance(1m)
+  expect player.press("{key}\r\r").contains(warning)
+  player.session.advance(99ms)
+  expect player.press("\r").contains(warning)
+  player.session.advance(1ms)
+  expect player.press("\r").contains(outcome)
+}
+
+test "having seen one warning doesn't let Enter through the next" {
+  var player = Player.new()
+  _ = player.press("{to_the_fork}{each("k", "n")}")
+  board = copy player.app.game.board
+  player.session.advance(1m)
+  _ = player.press("{each("l", "s")}\r")
+  expect player.app.game.board == board and player.app.is_asking()
 }
 
 test "undoing a placement brings back the cursor" {
@@ -147,8 +178,9 @@ test "leaving an unfinished game has to be confirmed" {
   var player = Player.new()
   before = player.press("{to_the_fork} ")
   expect player.press(key.repeat(2)).contains("Give up this dance")
-  expect player.press("\x1b") == before and player.press("\r") == before
-  expect player.press("{key}\r").contains(arrival) and player.app.game.past.is_empty()
+  expect player.press("\x1b") == before and player.confirm() == before
+  _ = player.press(key)
+  expect player.confirm().contains(arrival) and player.app.game.past.is_empty()
 }
 
 test "sizes and numbers go round" {
@@ -225,7 +257,7 @@ test "whatever is typed, ground is lost only by Enter or undo, and Enter loses w
       "h", "j", "k", "l", "h", "j", "k", "l", " ", " ", "\r", "\t", "2", "\x1b", "u",
     ]) else panic("there are keys")
     before = copy player.app.game.board.frozen
-    next_screen = player.press(key)
+    next_screen = if key == "\r" { player.confirm() } else { player.press(key) }
 
     var lost = 0
     for street, was_frozen in before {
