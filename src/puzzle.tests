@@ -1,4 +1,6 @@
-import ./sketch { at, fork, lane, streets_of }
+import codec
+import sha256
+import ./sketch { at, drawing_of, fork, lane, streets_of }
 import ./town { junctions }
 
 test "any number gives a town of the right size and par, with dancers to spare" (
@@ -20,6 +22,48 @@ test "a number always gives the same town, and the next gives another" {
   scale = each(Scale.all)
   expect Puzzle.numbered(scale, 7) == Puzzle.numbered(scale, 7)
   expect Puzzle.numbered(scale, 7).streets != Puzzle.numbered(scale, 8).streets
+}
+
+// Players tell each other a town's number, so the towns have to be the same in every version. If
+// one of the next two tests fails, the generator has changed what the numbers mean.
+fn portrait(scale: Scale, number: u32) -> Text {
+  puzzle = Puzzle.numbered(scale, number)
+  "{puzzle.name}, par {puzzle.par} of {puzzle.troupe}\n{drawing_of(puzzle.streets)}"
+}
+
+test "the first hamlet and the first city are as they've always been" {
+  expect portrait(:hamlet, 1) == """
+    Little Crocusthorpe, par 2 of 4
+      +-+ +
+        | |
+      +-+-+
+      |   |
+      +-+-+
+    """
+  expect portrait(:city, 1) == """
+    Thawmere, par 5 of 7
+    +-+-+-+ +-+
+      | | | |
+    +-+-+-+-+
+    | | | | |
+    +-+-+-+-+
+    | | | | |
+    + +-+-+-+-+
+    | | | | |
+    +-+-+-+-+-+
+    """
+}
+
+test "so are the first and last fifty towns of each size" {
+  (scale, digest) = each(
+    (Scale.hamlet, "a658096369ea4287"),
+    (Scale.village, "2b754d4598e48d19"),
+    (Scale.town, "d86e59524c3c197a"),
+    (Scale.city, "659479b7289d8b13"),
+  )
+  var hash = sha256.Sha256.new()
+  for offset in -50..50 { hash.add(portrait(scale, u32.wrap(offset))) }
+  expect codec.hex(hash.digest()[..8]) == digest
 }
 
 test "the check rejects a sweep that's unfinished, illegal, miscounted or leaky" {

@@ -18,6 +18,25 @@ pub fn streets_of(drawing: Str) -> List<Street> {
   streets
 }
 
+// Draws streets that run east or south, as `streets_of` reads them.
+pub fn drawing_of(streets: [Street]) -> Text {
+  var rows = List<List<u8>>()
+  for street in streets {
+    (from, to) = (street.from, street.to)
+    rows.grow_to(2 * to.y + 1, [])
+    for (column, row, mark) in [
+      (2 * from.x, 2 * from.y, u8('+')),
+      (from.x + to.x, from.y + to.y, if from.y == to.y { u8('-') } else { u8('|') }),
+      (2 * to.x, 2 * to.y, u8('+')),
+    ] {
+      rows[row].grow_to(column + 1, ' ')
+      rows[row][column] = mark
+    }
+  }
+
+  rows.map(row => row.utf8_lossy()).join("\n")
+}
+
 pub const lane = "+-+-+-+"
 
 pub const fork = """
