@@ -19,7 +19,8 @@
 ## Other rules
 - Any number of dancers may share a junction, and a dancer may be placed in the snow.
 - A hamlet is meant to take 2 dancers, a village 3, a town 4 and a city 5. If 40 street plans in a row
-  miss that, the last is used, with its own sweep and troupe.
+  miss that, the last is used, with its own sweep and troupe. But a troupe is never more than seven,
+  so a plan that takes six dancers is passed over for the next.
 - A size and a number always give the same town. The number after 4294967295 is 0, and `s` goes from
   a city back to a hamlet.
 - Once a town is clear its dancers stop, and Enter goes on to the next size, or from a city to the next city.

@@ -1,9 +1,10 @@
 // Who the dancers are. They join the dance in this order.
 import extra/tui { Color }
+import ./puzzle { max_troupe }
 
 pub data Costume { name: Text, face: Text, fur: Color }
 
-pub const costumes: List<Costume> = [
+pub const costumes: [Costume; max_troupe] = [
   Costume { name: "Bramble", face: `}(oo){`, fur: :numbered(208) },
   Costume { name: "Tusk", face: `\(ww)/`, fur: :numbered(177) },
   Costume { name: "Mossback", face: `#(--)#`, fur: :numbered(113) },

@@ -8,6 +8,9 @@ import ./town { Street }
 // How many more dancers the troupe has than the sweep uses.
 const spare_dancers = 2
 
+// There's a costume and a key for each of this many dancers, and room for them on the screen.
+pub const max_troupe = 7
+
 // How many street plans to draw in search of one with its scale's par.
 const max_plans = 40
 
@@ -46,14 +49,22 @@ pub fn Puzzle.new(name: Str, streets: [Street]) -> Puzzle {
 
 // The same scale and number always give the same puzzle.
 pub fn Puzzle.numbered(scale: Scale, number: u32) -> Puzzle {
-  var rng = random.stream(number, Int(scale))
-  name = generate.name(edit rng)
-  for _ in 1..max_plans {
-    puzzle = Puzzle.new(name, generate.streets(scale, edit rng))
-    if puzzle.par == scale.par { return puzzle }
-  }
+  claim result.troupe <= max_troupe
 
-  Puzzle.new(name, generate.streets(scale, edit rng))
+  choose_plan(scale, number, max_plans)
+}
+
+// Returns the first plan that has the scale's par. From plan number `settle_at` onward, any will do
+// if there are enough costumes for it, as there are for all but about one city in a hundred.
+fn choose_plan(scale: Scale, number: u32, settle_at: Size) -> Puzzle {
+  var rng = random.stream(number, Int(scale)), plans = 0
+  name = generate.name(edit rng)
+  loop {
+    puzzle = Puzzle.new(name, generate.streets(scale, edit rng))
+    plans += 1
+    if puzzle.troupe > max_troupe { continue }
+    if puzzle.par == scale.par or plans >= settle_at { return puzzle }
+  }
 }
 
 pub fn Puzzle.start(self) -> Board { Board.new(@streets, @troupe) }

@@ -66,6 +66,30 @@ test "so are the first and last fifty towns of each size" {
   expect codec.hex(hash.digest()[..8]) == digest
 }
 
+// Returns a town's first street plans, whatever their pars.
+fn first_plans(scale: Scale, number: u32, count: Size) -> List<Puzzle> {
+  var rng = random.stream(number, Int(scale))
+  name = generate.name(edit rng)
+  List.filled_by(count, _ => Puzzle.new(name, generate.streets(scale, edit rng)))
+}
+
+// No number is known to miss 40 times in a row, so these tests settle sooner.
+test "if every plan misses the par, the last is used, with its own sweep and troupe" {
+  (scale, missed) =
+    each((Scale.hamlet, 34), (Scale.village, 159), (Scale.town, 2), (Scale.city, 21))
+  number = u32(missed)
+  plans = first_plans(scale, number, 2)
+  expect plans.all(plan => plan.par != scale.par)
+  puzzle = choose_plan(scale, number, settle_at: 2)
+  expect puzzle == plans[1] and puzzle.troupe == puzzle.par + 2
+}
+
+test "a plan that needs more dancers than there are costumes is never used" {
+  plans = first_plans(:city, 401, 2)
+  expect plans[0].troupe == 8
+  expect choose_plan(:city, 401, settle_at: 1) == plans[1]
+}
+
 test "the check rejects a sweep that's unfinished, illegal, miscounted or leaky" {
   streets = streets_of(lane)
   moves: List<Move> = [:place(at(0, 0)), :walk(0, 0), :walk(0, 1), :walk(0, 2)]
