@@ -45,6 +45,21 @@ pub fn Board.street_from(self, junction: Junction, direction: Direction) -> Size
 }
 
 pub fn Board.allows(self, move: Move) -> Bool {
+  // Anyone who's left in the troupe can start on any junction.
+  claim if move is :place(start) {
+    result
+      == (@dancers.size < @troupe
+        and any street in @streets { street.from == start or street.to == start })
+  }
+
+  // A dancer can walk any street that ends where they stand.
+  claim if move is :walk(dancer, street) {
+    result
+      == (dancer < @dancers.size
+        and street < @streets.size
+        and (@streets[street].from == @dancers[dancer] or @streets[street].to == @dancers[dancer]))
+  }
+
   match move {
     :place(junction) => @dancers.size < @troupe and @streets.any(street => street.touches(junction))
     :walk(dancer, street) => dancer < @dancers.size

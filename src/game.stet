@@ -15,6 +15,7 @@ pub table Ribbon | rank: Int {
 // The ribbon for clearing a town with this many dancers.
 pub fn ribbon_for(dancers: Size, par: Size) -> Ribbon {
   claim (result is :gold) == (dancers <= par)
+  claim (result is :silver) == (dancers == par + 1)
 
   if dancers <= par { :gold } else if dancers == par + 1 { :silver } else { :green }
 }
@@ -37,9 +38,13 @@ pub type Game {
   claim every earlier in @past {
     earlier.streets == @puzzle.streets and earlier.troupe == @puzzle.troupe
   }
-  // A leak is never out of date.
+  claim every method { @puzzle == old @puzzle }
+  // A leak is never out of date, and never a false alarm.
   claim if @leak is some(shown) {
     @board.allows(shown.move) and is_accurate(shown, @board, @board.after(shown.move))
+  }
+  claim if @leak is some(shown) {
+    any street in shown.lost { street < @board.streets.size }
   }
 
 spec fn is_accurate(leak: Leak, before: Board, after: Board) -> Bool {
@@ -48,7 +53,12 @@ spec fn is_accurate(leak: Leak, before: Board, after: Board) -> Bool {
   }
 }
 
-pub fn Game.new(puzzle: Puzzle) -> Game { Game { puzzle, board: puzzle.start() } }
+pub fn Game.new(puzzle: Puzzle) -> Game {
+  claim result.puzzle == puzzle and result.leak is none and result.past.is_empty()
+  claim result.board.dancers.is_empty() and every is_frozen in result.board.frozen { is_frozen }
+
+  Game { puzzle, board: puzzle.start() }
+}
 
 // Makes the move if it loses nothing, and otherwise only records its leak.
 pub fn Game.attempt(edit self, move: Move) {
@@ -83,7 +93,11 @@ pub fn Game.insist(edit self) {
 
   claim if old @leak is some(shown) {
     @board == (old @board).after(shown.move) and @past == old @past + [Frozen.of(old @board)]
+  } else {
+    @board == old @board and @past == old @past
   }
+
+  claim @leak is none
 
   shown = @leak.take() else return
   @past.push(Frozen.of(@board))
@@ -98,7 +112,13 @@ pub fn Game.back_away(edit self) {
 
 // Takes back the latest move, if there is one.
 pub fn Game.undo(edit self) {
-  claim if not (old @past).is_empty() { old @past == @past + [Frozen.of(@board)] }
+  claim if (old @past).is_empty() {
+    @board == old @board and @past.is_empty()
+  } else {
+    old @past == @past + [Frozen.of(@board)]
+  }
+
+  claim @leak is none
 
   @leak = none
   if @past.pop() is some(earlier) { @board = earlier.value }
