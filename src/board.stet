@@ -13,6 +13,10 @@ pub type Board {
   pub readonly frozen: List<Bool>,
 } where frozen.size == streets.size
   claim @dancers.size <= @troupe
+  // No dancer is ever off the map.
+  claim every place in @dancers {
+    any street in @streets { street.touches(place) }
+  }
   // Snow returns at once, so it's never waiting at an unguarded junction.
   claim snow.is_settled(@streets, @dancers, @frozen)
 

@@ -39,6 +39,13 @@ pub type Game {
     earlier.streets == @puzzle.streets and earlier.troupe == @puzzle.troupe
   }
   claim every method { @puzzle == old @puzzle }
+  // The board was reached from the snowy town by allowed moves, one at a time.
+  claim if @past.is_empty() {
+    is_start(@board)
+  } else {
+    is_start(@past[0].value) and follows(@past[@past.size - 1].value, @board)
+  }
+  claim every i in 1..@past.size { follows(@past[i - 1].value, @past[i].value) }
   // A leak is never out of date, and never a false alarm.
   claim if @leak is some(shown) {
     @board.allows(shown.move) and is_accurate(shown, @board, @board.after(shown.move))
@@ -46,6 +53,14 @@ pub type Game {
   claim if @leak is some(shown) {
     any street in shown.lost { street < @board.streets.size }
   }
+
+spec fn is_start(board: Board) -> Bool {
+  board.dancers.is_empty() and every is_frozen in board.frozen { is_frozen }
+}
+
+spec fn follows(before: Board, after: Board) -> Bool {
+  any move: Move { before.allows(move) and after == before.after(move) }
+}
 
 spec fn is_accurate(leak: Leak, before: Board, after: Board) -> Bool {
   before.frozen.size == after.frozen.size and every street, was_frozen in before.frozen {
@@ -55,7 +70,6 @@ spec fn is_accurate(leak: Leak, before: Board, after: Board) -> Bool {
 
 pub fn Game.new(puzzle: Puzzle) -> Game {
   claim result.puzzle == puzzle and result.leak is none and result.past.is_empty()
-  claim result.board.dancers.is_empty() and every is_frozen in result.board.frozen { is_frozen }
 
   Game { puzzle, board: puzzle.start() }
 }

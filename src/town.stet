@@ -18,6 +18,10 @@ pub fn Street.far_end(self, near: Junction) -> Junction {
 
 // Returns each junction that has a street, once.
 pub fn junctions(streets: [Street]) -> List<Junction> {
+  claim every junction in result {
+    any street in streets { street.touches(junction) }
+  }
+
   var found = List<Junction>()
   for street in streets {
     found.push_unique(street.from)
