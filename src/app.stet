@@ -1,9 +1,10 @@
 // The state of the interface, and what the player can do to it. This module knows nothing about the
 // screen.
+import ./board { Move }
 import ./demo { Demo }
 import ./game { Game, Ribbon }
 import ./generate { Scale }
-import ./puzzle { Puzzle }
+import ./puzzle { Puzzle, max_troupe }
 import ./town { Direction, Junction, junctions }
 
 // What the arrow keys move: a cursor that chooses where the next dancer starts, or a dancer.
@@ -35,6 +36,45 @@ pub type App {
   pub demo: Demo? = none,
   pub is_reading_help: Bool = false,
 }
+  claim @game.puzzle.troupe <= max_troupe
+  // The leader is on the map, and the cursor is only out while there's somebody to place.
+  claim match @focus {
+    :leader(dancer) => dancer < @game.board.dancers.size
+    :cursor(here) => @game.board.allows(:place(here))
+  }
+  // A leak is about the leader, and no cursor or question is in its way.
+  claim if @game.leak is some(leak) {
+    leak.move is :walk(dancer, _) and @focus == :leader(dancer) and @question is none
+  }
+  // The next three rules cover any action that's added later, unless it's listed.
+  claim every method except [steer, ask_to_depart, confirm] {
+    @game.leak is none and @question is none
+  }
+  claim every method except [confirm, undo, ask_to_depart, depart] {
+    keeps_ground(old @game, @game)
+  }
+  claim every method except [steer, call_dancer, confirm, undo, ask_to_depart, depart] {
+    is_untouched(old @game, @game)
+  }
+
+spec fn keeps_ground(before: Game, after: Game) -> Bool {
+  after.puzzle == before.puzzle and every street, was_frozen in before.board.frozen {
+    was_frozen or after.board.frozen.get(street) == false
+  }
+}
+
+// Whether the game is as it was, apart from any leak.
+spec fn is_untouched(before: Game, after: Game) -> Bool {
+  after.puzzle == before.puzzle and after.board == before.board and after.past == before.past
+}
+
+// Whether that one move has been made, and can be undone.
+spec fn has_made(move: Move, before: Game, after: Game) -> Bool {
+  before.board.allows(move)
+    and after.puzzle == before.puzzle
+    and after.board == before.board.after(move)
+    and after.past == before.past + [Frozen.of(before.board)]
+}
 
 pub fn App.new(scale: Scale, number: u32) -> App {
   puzzle = Puzzle.numbered(scale, number)
@@ -54,6 +94,22 @@ pub fn App.steer(edit self, direction: Direction, now: Duration) {
   claim every street, was_frozen in old @game.board.frozen {
     was_frozen or not @game.board.frozen[street]
   }
+
+  // The leader walks the street that goes that way, or else its leak comes up.
+  spec board = old @game.board
+  claim if not board.is_clear()
+      and old @focus is :leader(dancer)
+      and board.street_from(board.dancers[dancer], direction) is some(street) {
+    if board.losses(:walk(dancer, street)).is_empty() {
+      has_made(:walk(dancer, street), old @game, @game) and @game.leak is none
+    } else {
+      is_untouched(old @game, @game) and @game.leak?.move == :walk(dancer, street)
+    }
+  } else {
+    is_untouched(old @game, @game) and @game.leak is none
+  }
+
+  claim @question is none and if @is_asking() { @asked_at == now }
 
   @dismiss()
   if @game.board.is_clear() { return }
@@ -91,6 +147,12 @@ fn keep_best(edit best: Ribbon, won: Ribbon) {
 
 // Brings out the cursor, or places the next dancer if it's out already.
 pub fn App.call_dancer(edit self) {
+  claim if old @focus is :cursor(here) and not (old @game.board).is_clear() {
+    has_made(:place(here), old @game, @game)
+  } else {
+    is_untouched(old @game, @game)
+  }
+
   @dismiss()
   if @game.board.is_clear() { return }
   if @game.board.dancers.size == @game.board.troupe {
@@ -122,6 +184,25 @@ pub fn App.lead_next(edit self) {
 // Goes ahead with whatever is on offer: a departure, a move that leaks, or the town after a cleared
 // one.
 pub fn App.confirm(edit self, now: Duration) {
+  spec has_looked = now - old @asked_at >= 100ms
+  claim if (old self).is_asking() and not has_looked {
+    identical(self, old self)
+  } else {
+    not @is_asking()
+  }
+
+  // Going ahead with a leak makes its move, and loses just the streets that it lists.
+  claim if old @game.leak is some(leak) and has_looked {
+    has_made(leak.move, old @game, @game) and every street, was_frozen in old @game.board.frozen {
+      (not was_frozen and @game.board.frozen[street]) == leak.lost.has(street)
+    }
+  }
+
+  // A stray Enter does no harm.
+  claim if not (old self).is_asking() and not (old @game.board).is_clear() {
+    identical(self, old self)
+  }
+
   if @is_asking() and now - @asked_at < glance { return }
   if @question is some(departure) {
     @depart(departure)
@@ -137,6 +218,13 @@ pub fn App.confirm(edit self, now: Duration) {
 pub fn App.is_asking(self) -> Bool { @game.leak is not none or @question is not none }
 
 pub fn App.ask_to_depart(edit self, departure: Departure, now: Duration) {
+  // An unfinished game is never thrown away unasked.
+  claim if not (old @game.past).is_empty() and not (old @game.board).is_clear() {
+    is_untouched(old @game, @game) and @question == departure and @asked_at == now
+  } else {
+    not @is_asking()
+  }
+
   @dismiss()
   if @game.past.is_empty() or @game.board.is_clear() {
     @depart(departure)
@@ -170,10 +258,22 @@ pub fn App.cancel(edit self) {
 
 // Takes back a move, and leaves the focus where that move can be made again.
 pub fn App.undo(edit self) {
+  claim if (old @game.past).is_empty() {
+    is_untouched(old @game, @game)
+  } else {
+    @game.puzzle == old @game.puzzle and old @game.past == @game.past + [Frozen.of(@game.board)]
+  }
+
   @dismiss()
   before = @game.board.dancers
   @game.undo()
   for dancer, place in before {
+    // If the leader has left the map, the loop has yet to come to them.
+    invariant match @focus {
+      :leader(leader) => leader < @game.board.dancers.size or dancer <= leader < before.size
+      :cursor(here) => @game.board.allows(:place(here))
+    }
+
     now = @game.board.dancers.get(dancer)
     if now is none { @focus = :cursor(place) } else if now != place { @focus = :leader(dancer) }
   }
