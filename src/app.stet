@@ -36,7 +36,7 @@ pub type App {
   pub demo: Demo? = none,
   pub is_reading_help: Bool = false,
 }
-  claim @game.puzzle.troupe <= max_troupe
+  claim @game.puzzle == Puzzle.numbered(@scale, @number) and @game.puzzle.troupe <= max_troupe
   // The leader is on the map, and the cursor is only out while there's somebody to place.
   claim match @focus {
     :leader(dancer) => dancer < @game.board.dancers.size
@@ -46,7 +46,7 @@ pub type App {
   claim if @game.leak is some(leak) {
     leak.move is :walk(dancer, _) and @focus == :leader(dancer) and @question is none
   }
-  // The next three rules cover any action that's added later, unless it's listed.
+  // These rules cover any action that's added later, unless it's listed.
   claim every method except [steer, ask_to_depart, confirm] {
     @game.leak is none and @question is none
   }
@@ -56,6 +56,7 @@ pub type App {
   claim every method except [steer, call_dancer, confirm, undo, ask_to_depart, depart] {
     is_untouched(old @game, @game)
   }
+  claim every method except [steer] { @ribbons == old @ribbons }
 
 spec fn keeps_ground(before: Game, after: Game) -> Bool {
   after.puzzle == before.puzzle and every street, was_frozen in before.board.frozen {
@@ -77,6 +78,9 @@ spec fn has_made(move: Move, before: Game, after: Game) -> Bool {
 }
 
 pub fn App.new(scale: Scale, number: u32) -> App {
+  claim result.scale == scale and result.number == number
+  claim result.game.past.is_empty() and result.ribbons.is_empty()
+
   puzzle = Puzzle.numbered(scale, number)
   App { scale, number, game: Game.new(puzzle), focus: :cursor(puzzle.streets[0].from) }
 }
@@ -109,6 +113,20 @@ pub fn App.steer(edit self, direction: Direction, now: Duration) {
     is_untouched(old @game, @game) and @game.leak is none
   }
 
+  // The move that clears the town enters its ribbon in the tally, unless a better one is there.
+  spec town = (old @scale, old @number)
+  claim if not board.is_clear() and @game.ribbon() is some(won) {
+    @ribbons.get(town)
+      == if (old @ribbons).get(town) is some(best) and best.rank > won.rank { best } else { won }
+  } else {
+    @ribbons == old @ribbons
+  }
+
+  claim every other: (Scale, u32) {
+    other == town or @ribbons.get(other) == (old @ribbons).get(other)
+  }
+
+  claim (@scale, @number) == town
   claim @question is none and if @is_asking() { @asked_at == now }
 
   @dismiss()
