@@ -1,6 +1,6 @@
 // The state of the interface, and what the player can do to it. This module knows nothing about the
 // screen.
-import ./board { Move }
+import ./board { Move, keeps_ground }
 import ./demo { Demo }
 import ./game { Game, Ribbon }
 import ./generate { Scale }
@@ -51,18 +51,12 @@ pub type App {
     @game.leak is none and @question is none
   }
   claim every method except [confirm, undo, ask_to_depart, depart] {
-    keeps_ground(old @game, @game)
+    @game.puzzle == old @game.puzzle and keeps_ground(old @game.board, @game.board)
   }
   claim every method except [steer, call_dancer, confirm, undo, ask_to_depart, depart] {
     is_untouched(old @game, @game)
   }
   claim every method except [steer] { @ribbons == old @ribbons }
-
-spec fn keeps_ground(before: Game, after: Game) -> Bool {
-  after.puzzle == before.puzzle and every street, was_frozen in before.board.frozen {
-    was_frozen or after.board.frozen.get(street) == false
-  }
-}
 
 // Whether the game is as it was, apart from any leak.
 spec fn is_untouched(before: Game, after: Game) -> Bool {
@@ -299,6 +293,7 @@ pub fn App.undo(edit self) {
 
 pub fn App.start_demo(edit self) {
   claim @game.board == old @game.board and @game.past == old @game.past
+  claim @demo is some(demo) and demo.puzzle == @game.puzzle and demo.done == 0
 
   @dismiss()
   @demo = Demo.new(@game.puzzle)

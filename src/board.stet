@@ -120,6 +120,12 @@ pub fn Board.after(self, move: Move) -> Board {
   Board { streets: copy @streets, troupe: @troupe, dancers, frozen }
 }
 
+// Whether every street that was clear still is.
+pub spec fn keeps_ground(before: Board, after: Board) -> Bool {
+  after.streets == before.streets
+    and every street, was_frozen in before.frozen { was_frozen or not after.frozen[street] }
+}
+
 // Returns the clear streets that the move would give back to the snow.
 pub fn Board.losses(self, move: Move) -> List<Size> {
   require @allows(move)
@@ -128,6 +134,8 @@ pub fn Board.losses(self, move: Move) -> List<Size> {
     result.has(street)
       == (street < @streets.size and not @frozen[street] and @after(move).frozen[street])
   }
+
+  claim result.is_empty() == keeps_ground(self, @after(move))
 
   next = @after(move)
   var lost = List<Size>()

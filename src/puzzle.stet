@@ -1,6 +1,6 @@
 // A town, with a troupe and a sweep that shows the troupe is large enough.
 import random
-import ./board { Board, Move }
+import ./board { Board, Move, keeps_ground }
 import ./generate { Scale }
 import ./sweep
 import ./town { Street }
@@ -23,13 +23,24 @@ pub type Puzzle {
   pub readonly troupe: Size,
 }
   claim @par <= @troupe
-  claim is_solution(@sweep, @streets, @troupe, @par)
+  claim sweeps(@sweep, Board.new(@streets, @troupe), @par)
 
-// Whether the moves are all allowed, never lose ground, and leave the town clear with `par` dancers
-// on it.
+// Whether the moves are all allowed from that board, never lose ground, and leave the town clear
+// with `par` dancers on it.
+pub spec fn sweeps(moves: [Move], board: Board, par: Int) -> Bool {
+  move = moves.first() else return board.is_clear() and board.dancers.size == par
+  if not board.allows(move) { return false }
+  next = board.after(move)
+  keeps_ground(board, next) and sweeps(moves[1..], next, par)
+}
+
 fn is_solution(moves: [Move], streets: [Street], troupe: Size, par: Size) -> Bool {
+  claim result == sweeps(moves, Board.new(streets, troupe), par)
+
   var board = Board.new(streets, troupe)
-  for move in moves {
+  for done, move in moves {
+    invariant sweeps(moves[done..], board, par) == sweeps(moves, Board.new(streets, troupe), par)
+
     if not board.allows(move) or not board.losses(move).is_empty() { return false }
     board = board.after(move)
   }

@@ -39,7 +39,7 @@ pub fn show(edit app: App) {
       if closing_keys.any(key => ui.is_pressed(key)) { app.is_reading_help = false }
     } else if app.demo is some(shown) {
       header(app)
-      show_demo(shown, app.game.puzzle.par)
+      show_demo(shown)
       if edit app.demo is some(demo) { handle_demo_keys(edit demo) }
       if ui.is_pressed(:escape) or ui.is_pressed(:char('d')) { app.demo = none }
     } else {
@@ -121,10 +121,12 @@ fn handle_demo_keys(edit demo: Demo) {
   }
 }
 
-fn show_demo(demo: Demo, par: Size) {
-  show_board(demo.board, par, Marks { leader: demo.mover() }, () => {
+fn show_demo(demo: Demo) {
+  show_board(demo.board, demo.puzzle.par, Marks { leader: demo.mover() }, () => {
     ui.label("DEMONSTRATION", style: Style { bold: true })
-    ui.label("move {demo.done} of {demo.sweep.size}{if demo.is_paused { ", paused" } else { "" }}")
+    ui.label(
+      "move {demo.done} of {demo.puzzle.sweep.size}{if demo.is_paused { ", paused" } else { "" }}"
+    )
   })
 
   message(commentary(demo), Style {})
