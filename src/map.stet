@@ -86,6 +86,12 @@ table Look        | across: Str | down: Str | style: Style {
 }
 
 fn look_of(board: Board, index: Size, leak: Leak?) -> Look {
+  require index < board.streets.size
+
+  claim (result is :lost)
+    == (leak is some(shown) and shown.move is :walk(..) and shown.lost.has(index))
+  claim (result is :clear) == (not board.frozen[index] and result is not :lost)
+
   if leak is some(shown) and shown.move is :walk(dancer, walked) {
     if shown.lost.has(index) { return :lost }
     if board.frozen[index] and index != walked {

@@ -75,12 +75,19 @@ fn handle_game_keys(edit app: App) {
   if ui.is_pressed(:char('s')) { app.ask_to_depart(:next_size, now) }
 }
 
-fn show_game(app: App) {
-  marks = match app.focus {
+fn marks_for(app: App) -> Marks {
+  // The map is given any leak that Enter would go ahead with, and points at the dancer who'd move.
+  claim result.leak == app.game.leak
+  claim if result.leak is some(leak) { leak.move is :walk(dancer, _) and result.leader == dancer }
+
+  match app.focus {
     :cursor(junction) => Marks { cursor: junction }
     :leader(dancer) => Marks { leader: dancer, leak: app.game.leak }
   }
+}
 
+fn show_game(app: App) {
+  marks = marks_for(app)
   header(app)
   show_board(app.game.board, app.game.puzzle.par, marks, () => {
     if app.game.ribbon() is some(ribbon) {

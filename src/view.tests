@@ -2,6 +2,9 @@
 import random
 import ./board { Move }
 import ./generate { Scale }
+import ./puzzle { max_troupe }
+import ./reader { Reader, Seen }
+import ./town { Junction, Street }
 
 type Player { app: App, session: ui.Session }
 
@@ -83,6 +86,32 @@ test "a held key stops at a leak, and Esc backs away" {
   expect player.press("\x1b") == before
 }
 
+test "no key but Enter goes ahead with a leak, however long it's been up" {
+  var player = Player.new()
+  _ = player.press("{to_the_fork}l")
+  player.session.advance(1m)
+  for event in player.session.active_events() {
+    if event is :key(:enter | :backspace | :char('u'), _) { continue }
+    var trial = Player.new()
+    _ = trial.press("{to_the_fork}l")
+    trial.session.advance(1m)
+    trial.session.send_event(event)
+    _ = trial.press("")
+    expect trial.app.game.board == player.app.game.board
+  }
+}
+
+test "a leak that another key has withdrawn is gone from the map, and Enter does nothing" {
+  var player = Player.new()
+
+  // Tusk waits in the snow, and Bramble is about to leave the fork.
+  expect player.press("{to_the_fork} l 1h").contains("Leak!")
+  board = copy player.app.game.board
+  screen = player.press(each(" ", "\t", "1", "2", "7", "j", "\x1b", "??", "dd", "r\x1b"))
+  expect not screen.contains("Leak!") and not screen.contains("xxx")
+  expect player.confirm() == screen and player.app.game.board == board
+}
+
 test "Enter goes ahead with a leak, and u takes it back" {
   var player = Player.new()
   before = player.press(to_the_fork)
@@ -138,6 +167,22 @@ test "Tab and the digits choose among the dancers on the map" {
   expect player.press("2 h\x1b").contains("Bramble is ready")
 }
 
+test "each dancer of the largest troupe has a digit, and Tab visits them all in turn" {
+  var player = Player.new(:city)
+  _ = player.press("  ".repeat(max_troupe))
+  expect player.app.game.board.dancers.size == max_troupe
+  for dancer, costume in costumes {
+    expect player.press("{dancer + 1}").contains("{costume.name} is ready")
+  }
+
+  for costume in costumes {
+    expect player.press("\t").contains("{costume.name} is ready")
+  }
+
+  expect player.press("").contains("tab/1-{max_troupe}")
+  expect player.press("?").contains("tab, 1-{max_troupe}")
+}
+
 test "the demonstration clears the town by itself, wins nothing and leaves the game alone" {
   var player = Player.new(each(Scale.all))
   before = player.press(" ")
@@ -162,6 +207,19 @@ test "the demonstration can be paused, and stepped both ways" {
   third = player.press("ll")
   expect third.contains("move 3 of") and player.press("lh") == third
   expect player.press("l".repeat(50)).contains("All clear")
+}
+
+test "no key that's typed during the demonstration reaches the game" {
+  var player = Player.new()
+  before = player.press(to_the_fork)
+  game = copy player.app.game
+  _ = player.press("ld")
+  for key in "hjkl \t\r\x7fu1rns?".chars {
+    player.session.advance(1s)
+    expect player.press("{key}").contains("DEMONSTRATION")
+  }
+
+  expect player.press(each("d", "\x1b")) == before and player.app.game == game
 }
 
 test "a town keeps its best ribbon, which counts once" {
@@ -227,6 +285,99 @@ test "a player who copies the sweeps wins gold in each size of town, and goes on
   expect player.press("").contains("5 gold")
 }
 
+// A plain model of a walk, from the spec alone. It returns which streets are frozen afterward.
+fn snow_after(board: Board, dancer: Size, walked: Size, goal: Junction) -> List<Bool> {
+  var dancers = copy board.dancers, frozen = copy board.frozen
+  dancers[dancer] = goal
+  frozen[walked] = false
+
+  var snowy = List<Junction>(), next = 0
+  for index, street in board.streets {
+    if frozen[index] { snowy.extend([street.from, street.to]) }
+  }
+
+  while snowy.get(next) is some(junction) {
+    next += 1
+    if dancers.has(junction) { continue }
+    for index, street in board.streets {
+      if not frozen[index] and (street.from == junction or street.to == junction) {
+        frozen[index] = true
+        snowy.extend([street.from, street.to])
+      }
+    }
+  }
+
+  frozen
+}
+
+// How the streets should look, if the snow is at `now` and a move would take it to `next`.
+fn expected_looks(now: [Bool], next: [Bool]) -> List<Seen> {
+  List.filled_by(now.size, i => if now[i] {
+    Seen.snow
+  } else if next[i] {
+    :at_stake
+  } else {
+    :clear
+  })
+}
+
+// Tries each of the dancer's moves, checks the screen against the model, and takes the move back.
+// Returns the streets that were marked as at stake.
+fn Player.try_each_way(edit self, reader: Reader, dancer: Size) -> List<Street> {
+  board = copy @app.game.board
+  here = board.dancers[dancer]
+  var marked = List<Street>()
+  for (key, dx, dy) in [("h", -1, 0), ("j", 0, 1), ("k", 0, -1), ("l", 1, 0)] {
+    goal = Junction { x: here.x + dx, y: here.y + dy }
+    walked = board.streets.find(Street { from: here, to: goal })
+      else board.streets.find(Street { from: goal, to: here })
+      else continue
+    frozen = snow_after(board, dancer, walked, goal)
+    warning = expected_looks(board.frozen, frozen)
+
+    var screen = @press("{dancer + 1}{key}")
+    if warning.has(:at_stake) {
+      expect reader.looks(screen) == warning and reader.shows_leader(screen, dancer, here)
+      expect screen.contains("takes back {warning.count(look => look is :at_stake)} street")
+      for index, look in warning {
+        if look is :at_stake { marked.push(board.streets[index]) }
+      }
+
+      screen = @confirm()
+    }
+
+    expect reader.looks(screen) == expected_looks(frozen, frozen)
+    expect reader.shows_leader(screen, dancer, goal)
+    @app.undo()
+    expect @app.game.board == board
+  }
+
+  marked
+}
+
+test "the map marks just the streets at stake, and Enter loses just those" {
+  (scale, window) = each(
+    (Scale.hamlet, (80, 24)),
+    (Scale.village, (120, 40)),
+    (Scale.town, (80, 24)),
+    (Scale.city, (min_columns, min_rows)),
+  )
+  var player = Player.new(scale), marked = List<Street>()
+  player.session.resize(window)
+  puzzle = copy player.app.game.puzzle
+  reader = Reader.new(puzzle.streets, player.press(""))
+
+  // At each stage of the sweep, every dancer strays from it.
+  for move in puzzle.sweep[..puzzle.sweep.size - 1] {
+    player.make(move)
+    placed = player.app.game.board.dancers.size
+    for dancer in 0..placed { marked += player.try_each_way(reader, dancer) }
+  }
+
+  expect marked.any(street => street.from.x == street.to.x)
+  expect marked.any(street => street.from.y == street.to.y)
+}
+
 test "the help page fits the smallest window, and the game waits behind it" {
   var player = Player.new()
   player.session.resize((min_columns, min_rows))
@@ -257,7 +408,8 @@ test "whatever is typed, ground is lost only by Enter or undo, and Enter loses w
       "h", "j", "k", "l", "h", "j", "k", "l", " ", " ", "\r", "\t", "2", "\x1b", "u",
     ]) else panic("there are keys")
     before = copy player.app.game.board.frozen
-    next_screen = if key == "\r" { player.confirm() } else { player.press(key) }
+    player.session.advance(1s)
+    next_screen = player.press(key)
 
     var lost = 0
     for street, was_frozen in before {
@@ -271,6 +423,35 @@ test "whatever is typed, ground is lost only by Enter or undo, and Enter loses w
     }
 
     screen = next_screen
+  }
+}
+
+test "however keys are bunched, no street is lost unless the last frame marked it" (
+  scale: Scale,
+  number: u32,
+  seed: u32,
+) {
+  var player = Player.new(scale, number), rng = random.new(seed)
+  puzzle = copy player.app.game.puzzle
+  reader = Reader.new(puzzle.streets, player.press(""))
+
+  // Random keys seldom win much ground, so they start from halfway through the sweep.
+  for move in puzzle.sweep[..puzzle.sweep.size / 2] { player.make(move) }
+  var shown = reader.looks(player.press(""))
+  for _ in 0..30 {
+    var keys = ""
+    for _ in 0..rng.between(1, 4) { keys.push("hjklhjkl\r\r\r\t\t 1"[rng.below(15)]) }
+    player.session.advance(1s)
+    screen = player.press(keys)
+
+    // Once the town is won, Enter goes on to another.
+    if not player.app.ribbons.is_empty() { return }
+    looks = reader.looks(screen)
+    for street, look in shown {
+      if look is :clear { expect looks[street] is not :snow }
+    }
+
+    shown = looks
   }
 }
 
