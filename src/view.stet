@@ -27,6 +27,9 @@ table keys_for(direction: Direction) -> [Key; 2] {
 // This runs again after every key or timer, so change the state only inside a handler, such as
 // `if ui.is_pressed(…)` or `if ui.every(…)`.
 pub fn show(edit app: App) {
+  // No key reaches the game from the help page or the demonstration.
+  claim if old app.is_reading_help or old app.demo is not none { app.game == old app.game }
+
   ui.with_size((columns, rows) => {
     if columns < min_columns or rows < min_rows {
       // The game takes no keys here, since the player couldn't see a leak.

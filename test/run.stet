@@ -32,6 +32,10 @@ fn main() {
   terminal.add(" ".bytes)
   wait_for(terminal, edit screen, "Bramble is ready")
 
+  // An Enter that's in the same write as the r doesn't answer its question.
+  terminal.add("r\r".bytes)
+  wait_for(terminal, edit screen, "Give up this dance")
+
   // This steps through the whole demonstration of a town of the largest size.
   terminal.add("usssd{"l".repeat(200)}".bytes)
   wait_for(terminal, edit screen, "All clear with 5 dancers")
