@@ -35,6 +35,21 @@ test "a leak shows what would be lost, and where the snow would come from" {
     """
 }
 
+test "snow that would leak in points at the junction from each side" {
+  streets = streets_of("""
+      +
+      |
+    +-+-+
+      |
+      +
+    """)
+  (start, walked, arrow) = each((at(1, 0), 0, "^^^"), (at(1, 2), 3, "vvv"))
+  board = Board.new(streets, 1).after(:place(start)).after(:walk(0, walked))
+  var frame = Frame.new((23, 7))
+  draw(edit frame, board, Marks { leak: Leak { move: :walk(0, walked), lost: [walked] } })
+  expect frame.text().contains(">\{1}<") and frame.text().count(arrow) == 2
+}
+
 test "dancers share a junction, with the leader first" {
   crowd = List.filled(4, Move.place(at(1, 0)))
   expect picture(crowd[..3], Marks { leader: 1 }).contains("\{213}")

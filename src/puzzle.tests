@@ -66,6 +66,9 @@ test "so are the first and last fifty towns of each size" {
   expect codec.hex(hash.digest()[..8]) == digest
 }
 
+// A lower limit would change only the rare towns that miss many times, which a sample doesn't meet.
+expect max_plans == 40
+
 // Returns a town's first street plans, whatever their pars.
 fn first_plans(scale: Scale, number: u32, count: Size) -> List<Puzzle> {
   var rng = random.stream(number, Int(scale))

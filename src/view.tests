@@ -203,7 +203,8 @@ test "the demonstration can be paused, and stepped both ways" {
   start = player.press("d ")
   player.session.advance(10s)
   expect player.press("h") == start and start.contains("move 0 of")
-  expect player.press("l").contains("Bramble joins the dance")
+  first = player.press("l")
+  expect first.contains("Bramble joins the dance") and first.contains(`\{1}/`)
   third = player.press("ll")
   expect third.contains("move 3 of") and player.press("lh") == third
   expect player.press("l".repeat(50)).contains("All clear")
@@ -239,6 +240,12 @@ test "leaving an unfinished game has to be confirmed" {
   expect player.press("\x1b") == before and player.confirm() == before
   _ = player.press(key)
   expect player.confirm().contains(arrival) and player.app.game.past.is_empty()
+}
+
+test "a restart keeps the town, and n and s each change only the number or the size" {
+  (key, arrival) = each(("r", "village no. 7"), ("n", "village no. 8"), ("s", "town no. 7"))
+  var player = Player.new(:village, 7)
+  expect player.press(key).contains(arrival)
 }
 
 test "sizes and numbers go round" {
@@ -327,18 +334,27 @@ fn Player.try_each_way(edit self, reader: Reader, dancer: Size) -> List<Street> 
   board = copy @app.game.board
   here = board.dancers[dancer]
   var marked = List<Street>()
-  for (key, dx, dy) in [("h", -1, 0), ("j", 0, 1), ("k", 0, -1), ("l", 1, 0)] {
+  choices = @press("{dancer + 1}")
+  for (key, arrow, dx, dy) in [
+    ("h", "←", -1, 0),
+    ("j", "↓", 0, 1),
+    ("k", "↑", 0, -1),
+    ("l", "→", 1, 0),
+  ] {
     goal = Junction { x: here.x + dx, y: here.y + dy }
     walked = board.streets.find(Street { from: here, to: goal })
       else board.streets.find(Street { from: goal, to: here })
       else continue
     frozen = snow_after(board, dancer, walked, goal)
     warning = expected_looks(board.frozen, frozen)
+    at_stake = warning.count(look => look is :at_stake)
+    expect choices.contains("{arrow} loses") == (at_stake > 0)
 
-    var screen = @press("{dancer + 1}{key}")
-    if warning.has(:at_stake) {
+    var screen = @press(key)
+    if at_stake > 0 {
       expect reader.looks(screen) == warning and reader.shows_leader(screen, dancer, here)
-      expect screen.contains("takes back {warning.count(look => look is :at_stake)} street")
+      expect screen.contains("takes back {at_stake} street")
+        and choices.contains("{arrow} loses {at_stake} street")
       for index, look in warning {
         if look is :at_stake { marked.push(board.streets[index]) }
       }
