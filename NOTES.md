@@ -7,6 +7,8 @@
   one junction and never loses ground. Matching or beating that wins the best ribbon.
 - **Is a snowy street that refreezes right behind its dancer "lost ground"?** Here it isn't, since it
   was never held. Such a move is marked beforehand, but needs no confirming.
+- **When has a leak been "shown"?** The program can't know what the player has seen. Here it's once
+  the leak has been up for a tenth of a second. An earlier Enter is dropped, and has to be pressed again.
 
 ## Rules that must always hold
 1. A cleared street refreezes exactly when it connects to snow through junctions with no dancer on them.
