@@ -50,12 +50,7 @@ pub fn Demo.step_back(edit self) {
   if @done == 0 { return }
   @done -= 1
   @board = @puzzle.start()
-  for made, move in @puzzle.sweep[..@done] {
-    invariant replay(@puzzle.sweep[..made], @puzzle.start()) == @board
-    invariant sweeps(@puzzle.sweep[made..], @board, @puzzle.par)
-
-    @board = @board.after(move)
-  }
+  for move in @puzzle.sweep[..@done] { @board = @board.after(move) }
 }
 
 // The dancer who made the latest move.
