@@ -1,6 +1,7 @@
 // These tests run the real main on a fake terminal. Time is simulated, so waiting takes no time.
 import sockets { FakeSignals }
 import system { FakeEnv, FakeLog, FakeStdin, FakeStdout }
+import tasks
 import unix { FakeTerminal }
 
 with Env = FakeEnv.new(),
@@ -67,4 +68,46 @@ test "Enter goes ahead with a leak that's been drawn" {
   Stdin.after(2s, "\r")
   Stdin.after(3s, "q")
   expect main() == 0 and Stdout.out.contains("Leak!") and Stdout.out.contains("took")
+}
+
+// A terminal that takes this long over each frame.
+type SlowTerminal { delay: Duration }
+
+SlowTerminal is Stdout {
+  fn write(self, data: [u8]) { Stdout.write(data) }
+  fn flush(self) -> Stdout.flush { Stdout.flush() }
+
+  fn write_unbuffered(self, data: [u8], more_ms: Int) -> Stdout.write_unbuffered {
+    _ = tasks.sleep(@delay)
+    Stdout.write_unbuffered(data, more_ms)
+  }
+}
+
+test "nothing is lost if Enter is typed while a leak is still being drawn" {
+  run_as_written()
+  Env.arguments = ["--number", "1"]
+  Stdin.after(1s, " k lj")
+  Stdin.after(2s, "l")
+  Stdin.after(2200ms, "\r")
+  Stdin.after(4s, "q")
+  with Stdout = SlowTerminal { delay: 300ms } { expect main() == 0 }
+  expect Stdout.out.contains("Leak!") and not Stdout.out.contains("took")
+}
+
+fn resize_after(time: Duration, columns: Int, rows: Int) {
+  Terminal.after(time, columns, rows)
+  Signals.after(time, :winch)
+}
+
+test "nothing is lost if Enter is typed as a leak comes out from behind a small window" {
+  run_as_written()
+  Env.arguments = ["--number", "1"]
+  Stdin.after(1s, " k lj")
+  Stdin.after(2s, "l")
+  resize_after(2001ms, 40, 10)
+  resize_after(3s, 80, 24)
+  Stdin.after(3080ms, "\r")
+  Stdin.after(4s, "q")
+  expect main() == 0 and Stdout.out.contains("Enlarge")
+  expect Stdout.out.contains("Leak!") and not Stdout.out.contains("took")
 }
