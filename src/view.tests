@@ -20,9 +20,21 @@ fn Player.press(edit self, keys: Str) -> Text {
   frame.text()
 }
 
+// Lets the time pass with the program idle, so that it wakes for each timer as the real one does.
+fn Player.wait(edit self, time: Duration) {
+  var left = time
+  while @session.next_timeout() is some(due) and due <= left {
+    @session.advance(due)
+    left -= due
+    _ = @press("")
+  }
+
+  @session.advance(left)
+}
+
 // Looks at the screen for a moment, and then presses Enter.
 fn Player.confirm(edit self) -> Text {
-  @session.advance(1s)
+  @wait(1s)
   @press("\r")
 }
 
@@ -89,12 +101,12 @@ test "a held key stops at a leak, and Esc backs away" {
 test "no key but Enter goes ahead with a leak, however long it's been up" {
   var player = Player.new()
   _ = player.press("{to_the_fork}l")
-  player.session.advance(1m)
+  player.wait(1m)
   for event in player.session.active_events() {
     if event is :key(:enter | :backspace | :char('u'), _) { continue }
     var trial = Player.new()
     _ = trial.press("{to_the_fork}l")
-    trial.session.advance(1m)
+    trial.wait(1m)
     trial.session.send_event(event)
     _ = trial.press("")
     expect trial.app.game.board == player.app.game.board
@@ -128,11 +140,11 @@ test "Enter does nothing until a leak or a question has been up for a tenth of a
   )
   var player = Player.new()
   _ = player.press(to_the_fork)
-  player.session.advance(1m)
+  player.wait(1m)
   expect player.press("{key}\r\r").contains(warning)
-  player.session.advance(99ms)
+  player.wait(99ms)
   expect player.press("\r").contains(warning)
-  player.session.advance(1ms)
+  player.wait(1ms)
   expect player.press("\r").contains(outcome)
 }
 
@@ -140,9 +152,45 @@ test "having seen one warning doesn't let Enter through the next" {
   var player = Player.new()
   _ = player.press("{to_the_fork}{each("k", "n")}")
   board = copy player.app.game.board
-  player.session.advance(1m)
+  player.wait(1m)
   _ = player.press("{each("l", "s")}\r")
   expect player.app.game.board == board and player.app.is_asking()
+}
+
+test "Enter counts exactly when its warning has been on the screen for a tenth of a second" (
+  seed: u32,
+) {
+  var player = Player.new(), rng = random.new(seed), is_small = false
+  _ = player.press(to_the_fork)
+  at_the_fork = copy player.app
+
+  // How long the player has had the current warning in front of them.
+  var up_for: Duration? = none
+  for _ in 0..60 {
+    if rng.below(if is_small { 2 } else { 8 }) == 0 { is_small = not is_small }
+    player.session.resize(if is_small { (40, 10) } else { (80, 24) })
+    keys = ["", "x", "\r", "\r", "\r", "l", "r", "l\r", "r\r", "\x1b"][rng.below(10)]
+    screen = player.press(keys)
+    should_go = keys == "\r" and not is_small and up_for is some(time) and time >= 100ms
+    expect (player.app.game.board != at_the_fork.game.board) == should_go
+    if should_go { player.app = at_the_fork }
+
+    // Handling the keys and sending the frame take time, and the player has the old frame
+    // meanwhile.
+    busy = [1ms, 50ms, 300ms][rng.below(3)]
+    player.session.advance(busy)
+    idle = [0ms, 0ms, 50ms, 99ms, 100ms][rng.below(5)]
+    player.wait(idle)
+
+    is_new = keys.has('l') or keys.has('r')
+    up_for = if not (screen.contains("Leak!") or screen.contains("Give up this dance")) {
+      none
+    } else if up_for is some(time) and not is_new {
+      time + busy + idle
+    } else {
+      idle
+    }
+  }
 }
 
 test "undoing a placement brings back the cursor" {
@@ -216,7 +264,7 @@ test "no key that's typed during the demonstration reaches the game" {
   game = copy player.app.game
   _ = player.press("ld")
   for key in "hjkl \t\r\x7fu1rns?".chars {
-    player.session.advance(1s)
+    player.wait(1s)
     expect player.press("{key}").contains("DEMONSTRATION")
   }
 
@@ -424,7 +472,7 @@ test "whatever is typed, ground is lost only by Enter or undo, and Enter loses w
       "h", "j", "k", "l", "h", "j", "k", "l", " ", " ", "\r", "\t", "2", "\x1b", "u",
     ]) else panic("there are keys")
     before = copy player.app.game.board.frozen
-    player.session.advance(1s)
+    player.wait(1s)
     next_screen = player.press(key)
 
     var lost = 0
@@ -457,7 +505,7 @@ test "however keys are bunched, no street is lost unless the last frame marked i
   for _ in 0..30 {
     var keys = ""
     for _ in 0..rng.between(1, 4) { keys.push("hjklhjkl\r\r\r\t\t 1"[rng.below(15)]) }
-    player.session.advance(1s)
+    player.wait(1s)
     screen = player.press(keys)
 
     // Once the town is won, Enter goes on to another.
@@ -484,7 +532,7 @@ test "no keys break the screen or cut anything off it, from the smallest window 
   for _ in 0..60 {
     events = player.session.active_events()
     player.session.send_event(events[rng.below(events.size)])
-    player.session.advance(demo_beat)
+    player.wait(demo_beat)
     expect not player.press("").contains("…")
   }
 }
