@@ -7,8 +7,11 @@
   one junction and never loses ground. Matching or beating that wins the best ribbon.
 - **Is a snowy street that refreezes right behind its dancer "lost ground"?** Here it isn't, since it
   was never held. Such a move is marked beforehand, but needs no confirming.
-- **When has a leak been "shown"?** The program can't know what the player has seen. Here it's once
-  the leak has been up for a tenth of a second. An earlier Enter is dropped, and has to be pressed again.
+- **When has a leak been "shown"?** The program can't know what the player has seen. Here it's a tenth
+  of a second after the leak was sent to the terminal. An earlier Enter is dropped, and has to be pressed
+  again. So on a link that lags, or a terminal that takes no output for over half a second, an Enter can
+  still lose ground unseen, which `u` undoes. The alternative is to wait until the terminal confirms the
+  frame, but then Enter would never work on one that doesn't reply.
 
 ## Rules that must always hold
 1. A cleared street refreezes exactly when it connects to snow through junctions with no dancer on them.
@@ -28,7 +31,7 @@
 - Once a town is clear its dancers stop, and Enter goes on to the next size, or from a city to the next city.
 - `r`, `n` and `s` ask before they throw away an unfinished game. `q` doesn't.
 - Only Enter confirms a leak, so a key that's held down can't. Any other action withdraws it.
-- Enter does nothing for the first tenth of a second of a leak or a question, so keys that are pasted
-  or arrive together can't answer one that hasn't been drawn.
+- Enter does nothing until a leak or a question has been drawn and then stayed up for a tenth of a second,
+  so keys that are pasted or arrive together can't answer it. A window that's too small starts that over.
 - Undo and the demonstration cost no ribbon. The tally counts each town's best ribbon once, until the program ends.
 - A window that's too small shows a message, and takes no moves until it's enlarged.

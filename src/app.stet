@@ -16,8 +16,8 @@ pub type Notice = no_street | nobody_left | snow_followed | lost(streets: Size)
 // A way to leave the game that's being played.
 pub type Departure = restart | next_town | next_size
 
-// How long a leak or a question has to be up before Enter answers it. Keys that arrive together are
-// handled with no drawing between them, and nobody can react to the screen any sooner than this.
+// How long a leak or a question has to be on the screen before Enter answers it. Nobody can react
+// any sooner than this.
 const glance = 100ms
 
 pub type App {
@@ -28,8 +28,9 @@ pub type App {
   pub readonly notice: Notice? = none,
   // A departure that would throw away an unfinished game, and is waiting to be confirmed.
   pub readonly question: Departure? = none,
-  // When the leak or the question came up. Times are counted from the start of the program.
-  pub readonly asked_at: Duration = 0s,
+  // Since when the leak or the question has been on the screen, or none if it's yet to be drawn.
+  // Times are counted from the start of the program.
+  pub readonly shown_at: Duration? = none,
   // The best ribbon for each town that's been cleared.
   pub readonly ribbons: Map<(Scale, u32), Ribbon> = Map(),
   // While there's a demonstration, it's shown in place of the game.
@@ -47,9 +48,10 @@ pub type App {
     leak.move is :walk(dancer, _) and @focus == :leader(dancer) and @question is none
   }
   // These rules cover any action that's added later, unless it's listed.
-  claim every method except [steer, ask_to_depart, confirm] {
+  claim every method except [steer, ask_to_depart, confirm, note_shown] {
     @game.leak is none and @question is none
   }
+  claim every method except [confirm, note_shown] { @shown_at is none }
   claim every method except [confirm, undo, ask_to_depart, depart] {
     @game.puzzle == old @game.puzzle and keeps_ground(old @game.board, @game.board)
   }
@@ -85,9 +87,17 @@ fn App.dismiss(edit self) {
   @game.back_away()
   @notice = none
   @question = none
+  @shown_at = none
 }
 
-pub fn App.steer(edit self, direction: Direction, now: Duration) {
+// Records since when the leak or the question has been on the screen, or that it's out of sight.
+pub fn App.note_shown(edit self, since: Duration?) {
+  claim @shown_at == since and @game == old @game and @question == old @question
+
+  @shown_at = since
+}
+
+pub fn App.steer(edit self, direction: Direction) {
   // An arrow key never loses ground, even if it's held down.
   claim every street, was_frozen in old @game.board.frozen {
     was_frozen or not @game.board.frozen[street]
@@ -121,7 +131,7 @@ pub fn App.steer(edit self, direction: Direction, now: Duration) {
   }
 
   claim (@scale, @number) == town
-  claim @question is none and if @is_asking() { @asked_at == now }
+  claim @question is none
 
   @dismiss()
   if @game.board.is_clear() { return }
@@ -140,11 +150,7 @@ pub fn App.steer(edit self, direction: Direction, now: Duration) {
 
       // allow(slow-guard): it looks at a few dozen streets, once for each key
       @game.attempt(:walk(dancer, street))
-      if @game.leak is not none {
-        @asked_at = now
-      } else if @game.board.frozen[street] {
-        @notice = :snow_followed
-      }
+      if @game.leak is none and @game.board.frozen[street] { @notice = :snow_followed }
 
       if @game.ribbon() is some(won) {
         keep_best(edit @ribbons.get_or_insert((@scale, @number), won), won)
@@ -196,7 +202,7 @@ pub fn App.lead_next(edit self) {
 // Goes ahead with whatever is on offer: a departure, a move that leaks, or the town after a cleared
 // one.
 pub fn App.confirm(edit self, now: Duration) {
-  spec has_looked = now - old @asked_at >= 100ms
+  spec has_looked = old @shown_at is some(shown_at) and now - shown_at >= 100ms
   claim if (old self).is_asking() and not has_looked {
     identical(self, old self)
   } else {
@@ -215,7 +221,8 @@ pub fn App.confirm(edit self, now: Duration) {
     identical(self, old self)
   }
 
-  if @is_asking() and now - @asked_at < glance { return }
+  has_had_a_glance = @shown_at is some(since) and now - since >= glance
+  if @is_asking() and not has_had_a_glance { return }
   if @question is some(departure) {
     @depart(departure)
   } else if @game.leak is some(leak) {
@@ -229,10 +236,10 @@ pub fn App.confirm(edit self, now: Duration) {
 // Whether a leak or a question is waiting for an answer.
 pub fn App.is_asking(self) -> Bool { @game.leak is not none or @question is not none }
 
-pub fn App.ask_to_depart(edit self, departure: Departure, now: Duration) {
+pub fn App.ask_to_depart(edit self, departure: Departure) {
   // An unfinished game is never thrown away unasked.
   claim if not (old @game.past).is_empty() and not (old @game.board).is_clear() {
-    is_untouched(old @game, @game) and @question == departure and @asked_at == now
+    is_untouched(old @game, @game) and @question == departure
   } else {
     not @is_asking()
   }
@@ -242,7 +249,6 @@ pub fn App.ask_to_depart(edit self, departure: Departure, now: Duration) {
     @depart(departure)
   } else {
     @question = departure
-    @asked_at = now
   }
 }
 

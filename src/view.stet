@@ -32,7 +32,9 @@ pub fn show(edit app: App) {
 
   ui.with_size((columns, rows) => {
     if columns < min_columns or rows < min_rows {
-      // The game takes no keys here, since the player couldn't see a leak.
+      // The game takes no keys here, since the player couldn't see a leak. One that's waiting
+      // is timed afresh when it's back. That needs no handler, since it does no harm to repeat it.
+      app.note_shown(none)
       ui.text(
         "The dancers need {min_columns} columns and {min_rows} rows. Enlarge the window, or press q to quit."
       )
@@ -47,6 +49,7 @@ pub fn show(edit app: App) {
       if ui.is_pressed(:escape) or ui.is_pressed(:char('d')) { app.demo = none }
     } else {
       show_game(app)
+      time_warning(edit app)
       handle_game_keys(edit app)
     }
   })
@@ -54,12 +57,20 @@ pub fn show(edit app: App) {
   if ui.is_pressed(:char('q')) { ui.quit() }
 }
 
+// The clock is read once for a whole run of keys, and their frame is only sent afterward. So a leak
+// or a question is timed from a timer's beat, which comes after that frame. It's `every` because
+// one warning can take another's place with no frame between them.
+fn time_warning(edit app: App) {
+  if app.is_asking() and app.shown_at is none and ui.every("drawn", 1ms) {
+    app.note_shown(ui.elapsed())
+  }
+}
+
 fn is_steered(direction: Direction) -> Bool { keys_for(direction).any(key => ui.is_pressed(key)) }
 
 fn handle_game_keys(edit app: App) {
-  now = ui.elapsed()
   for direction in Direction.all {
-    if is_steered(direction) { app.steer(direction, now) }
+    if is_steered(direction) { app.steer(direction) }
   }
 
   for dancer, digit in "1234567".char_list() {
@@ -68,14 +79,14 @@ fn handle_game_keys(edit app: App) {
 
   if ui.is_pressed(:tab) { app.lead_next() }
   if ui.is_pressed(:char(' ')) { app.call_dancer() }
-  if ui.is_pressed(:enter) { app.confirm(now) }
+  if ui.is_pressed(:enter) { app.confirm(ui.elapsed()) }
   if ui.is_pressed(:escape) { app.cancel() }
   if ui.is_pressed(:char('u')) or ui.is_pressed(:backspace) { app.undo() }
   if ui.is_pressed(:char('d')) { app.start_demo() }
   if ui.is_pressed(:char('?')) { app.open_help() }
-  if ui.is_pressed(:char('r')) { app.ask_to_depart(:restart, now) }
-  if ui.is_pressed(:char('n')) { app.ask_to_depart(:next_town, now) }
-  if ui.is_pressed(:char('s')) { app.ask_to_depart(:next_size, now) }
+  if ui.is_pressed(:char('r')) { app.ask_to_depart(:restart) }
+  if ui.is_pressed(:char('n')) { app.ask_to_depart(:next_town) }
+  if ui.is_pressed(:char('s')) { app.ask_to_depart(:next_size) }
 }
 
 fn marks_for(app: App) -> Marks {

@@ -142,7 +142,9 @@ test "Enter does nothing until a leak or a question has been up for a tenth of a
   _ = player.press(to_the_fork)
   player.wait(1m)
   expect player.press("{key}\r\r").contains(warning)
-  player.wait(99ms)
+
+  // The frame takes a millisecond to go out.
+  player.wait(1ms + 99ms)
   expect player.press("\r").contains(warning)
   player.wait(1ms)
   expect player.press("\r").contains(outcome)
