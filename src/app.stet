@@ -171,6 +171,12 @@ pub fn App.call_dancer(edit self) {
     is_untouched(old @game, @game)
   }
 
+  // Nobody in the troupe is kept off the map.
+  spec board = old @game.board
+  claim if old @focus is :leader(_) and board.dancers.size < board.troupe and not board.is_clear() {
+    @focus is :cursor(_)
+  }
+
   @dismiss()
   if @game.board.is_clear() { return }
   if @game.board.dancers.size == @game.board.troupe {
@@ -191,6 +197,8 @@ pub fn App.call_dancer(edit self) {
 
 // Hands the lead to that dancer, if they're on the map.
 pub fn App.lead(edit self, dancer: Size) {
+  claim if dancer < @game.board.dancers.size { @focus == :leader(dancer) }
+
   @dismiss()
   if dancer < @game.board.dancers.size { @focus = :leader(dancer) }
 }

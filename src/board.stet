@@ -41,8 +41,29 @@ pub fn Board.has_snow_at(self, junction: Junction) -> Bool {
   false
 }
 
+// Whether the street has one end at `start`, and its other end straight ahead.
+spec fn leaves(street: Street, start: Junction, direction: Direction) -> Bool {
+  (street.from == start and is_ahead(street.to, start, direction))
+    or (street.to == start and is_ahead(street.from, start, direction))
+}
+
+spec fn is_ahead(end: Junction, start: Junction, direction: Direction) -> Bool {
+  match direction {
+    :north => end.x == start.x and end.y < start.y
+    :east => end.y == start.y and end.x > start.x
+    :south => end.x == start.x and end.y > start.y
+    :west => end.y == start.y and end.x < start.x
+  }
+}
+
 // Returns the street that leaves the junction in that direction.
 pub fn Board.street_from(self, junction: Junction, direction: Direction) -> Size? {
+  claim if result is some(found) {
+    found < @streets.size and leaves(@streets[found], junction, direction)
+  } else {
+    every street in @streets { not leaves(street, junction, direction) }
+  }
+
   @streets.find_where(
     street => street.touches(junction) and junction.faces(street.far_end(junction), direction)
   )

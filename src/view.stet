@@ -101,6 +101,9 @@ fn marks_for(app: App) -> Marks {
 }
 
 fn show_game(app: App) {
+  // The map is drawn from the player's board, and with any leak that Enter would go ahead with.
+  claim before map.draw(_, board, given) { board == app.game.board and given == marks_for(app) }
+
   marks = marks_for(app)
   header(app)
   show_board(app.game.board, app.game.puzzle.par, marks, () => {
