@@ -12,6 +12,9 @@
   again. So on a link that lags, or a terminal that takes no output for over half a second, an Enter can
   still lose ground unseen, which `u` undoes. The alternative is to wait until the terminal confirms the
   frame, but then Enter would never work on one that doesn't reply.
+- **Does a ribbon have to be seen?** Here it doesn't. An Enter that arrives along with the winning move
+  goes straight on to the next town, so the ribbon shows only in the tally. The alternative is to hold
+  that Enter back as for a leak.
 
 ## Rules that must always hold
 1. A cleared street refreezes exactly when it connects to snow through junctions with no dancer on them.

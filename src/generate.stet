@@ -3,7 +3,8 @@ import random { Rng }
 import ./town { Junction, Street, junctions }
 
 // A town fits a grid of `columns` by `rows` junctions. `loops` is how many more streets it has than
-// it needs to be connected, and `par` is how many dancers it's meant to take.
+// it needs to be connected, if there's room for them, and `par` is how many dancers it's meant to
+// take.
 pub table Scale | columns: Size | rows: Size | junctions: Size | loops: Size | par: Size {
   hamlet        | 4             | 3          | 9               | 1           | 2
   village       | 5             | 3          | 13              | 3           | 3
