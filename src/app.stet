@@ -16,8 +16,8 @@ pub type Notice = no_street | nobody_left | snow_followed | lost(streets: Size)
 // A way to leave the game that's being played.
 pub type Departure = restart | next_town | next_size
 
-// How long a leak or a question has to be on the screen before Enter answers it. Nobody can react
-// any sooner than this.
+// How long a leak, a question or a ribbon has to be on the screen before Enter answers it. Nobody
+// can react any sooner than this.
 const glance = 100ms
 
 pub type App {
@@ -28,8 +28,8 @@ pub type App {
   pub readonly notice: Notice? = none,
   // A departure that would throw away an unfinished game, and is waiting to be confirmed.
   pub readonly question: Departure? = none,
-  // Since when the leak or the question has been on the screen, or none if it's yet to be drawn.
-  // Times are counted from the start of the program.
+  // Since when the leak, the question or the ribbon has been on the screen, or none if it's yet to
+  // be drawn. Times are counted from the start of the program.
   pub readonly shown_at: Duration? = none,
   // The best ribbon for each town that's been cleared.
   pub readonly ribbons: Map<(Scale, u32), Ribbon> = Map(),
@@ -51,7 +51,11 @@ pub type App {
   claim every method except [steer, ask_to_depart, confirm, note_shown] {
     @game.leak is none and @question is none
   }
-  claim every method except [confirm, note_shown] { @shown_at is none }
+  // Only a ribbon that stays on the screen keeps its time.
+  claim every method except [confirm, note_shown] {
+    @shown_at is none
+      or (@shown_at == old @shown_at and @game.board.is_clear() and is_untouched(old @game, @game))
+  }
   claim every method except [confirm, undo, ask_to_depart, depart] {
     @game.puzzle == old @game.puzzle and keeps_ground(old @game.board, @game.board)
   }
@@ -82,15 +86,16 @@ pub fn App.new(scale: Scale, number: u32) -> App {
 }
 
 // Every action but `confirm` begins here, so a leak, a notice or a question only lasts until the
-// next one.
+// next one. A ribbon stays up, and so its time runs on.
 fn App.dismiss(edit self) {
   @game.back_away()
   @notice = none
   @question = none
-  @shown_at = none
+  if not @game.board.is_clear() { @shown_at = none }
 }
 
-// Records since when the leak or the question has been on the screen, or that it's out of sight.
+// Records since when the leak, the question or the ribbon has been on the screen, or that it's out
+// of sight.
 pub fn App.note_shown(edit self, since: Duration?) {
   claim @shown_at == since and @game == old @game and @question == old @question
 
@@ -211,7 +216,7 @@ pub fn App.lead_next(edit self) {
 // one.
 pub fn App.confirm(edit self, now: Duration) {
   spec has_looked = old @shown_at is some(shown_at) and now - shown_at >= 100ms
-  claim if (old self).is_asking() and not has_looked {
+  claim if ((old self).is_asking() or (old @game.board).is_clear()) and not has_looked {
     identical(self, old self)
   } else {
     not @is_asking()
@@ -230,7 +235,7 @@ pub fn App.confirm(edit self, now: Duration) {
   }
 
   has_had_a_glance = @shown_at is some(since) and now - since >= glance
-  if @is_asking() and not has_had_a_glance { return }
+  if @needs_a_glance() and not has_had_a_glance { return }
   if @question is some(departure) {
     @depart(departure)
   } else if @game.leak is some(leak) {
@@ -243,6 +248,9 @@ pub fn App.confirm(edit self, now: Duration) {
 
 // Whether a leak or a question is waiting for an answer.
 pub fn App.is_asking(self) -> Bool { @game.leak is not none or @question is not none }
+
+// Whether there's something on the screen that Enter has to wait for the player to see.
+pub fn App.needs_a_glance(self) -> Bool { @is_asking() or @game.board.is_clear() }
 
 pub fn App.ask_to_depart(edit self, departure: Departure) {
   // An unfinished game is never thrown away unasked.
@@ -291,6 +299,7 @@ pub fn App.undo(edit self) {
   }
 
   @dismiss()
+  @shown_at = none
   before = @game.board.dancers
   @game.undo()
   for dancer, place in before {
@@ -308,12 +317,17 @@ pub fn App.undo(edit self) {
 pub fn App.start_demo(edit self) {
   claim @game.board == old @game.board and @game.past == old @game.past
   claim @demo is some(demo) and demo.puzzle == @game.puzzle and demo.done == 0
+  claim @shown_at is none
 
   @dismiss()
+  @shown_at = none
   @demo = Demo.new(@game.puzzle)
 }
 
 pub fn App.open_help(edit self) {
+  claim @shown_at is none
+
   @dismiss()
+  @shown_at = none
   @is_reading_help = true
 }

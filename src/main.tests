@@ -94,6 +94,17 @@ test "nothing is lost if Enter is typed while a leak is still being drawn" {
   expect Stdout.out.contains("Leak!") and not Stdout.out.contains("took")
 }
 
+test "a ribbon isn't skipped by an Enter that's typed while it's still being drawn" {
+  run_as_written()
+  Env.arguments = ["--number", "1"]
+  Stdin.after(1s, " k lj  hjllk1l")
+  Stdin.after(2s, "k\r")
+  Stdin.after(2200ms, "\r")
+  Stdin.after(4s, "q")
+  with Stdout = SlowTerminal { delay: 300ms } { expect main() == 0 }
+  expect Stdout.out.contains("GOLD") and not Stdout.out.contains("village")
+}
+
 fn resize_after(time: Duration, columns: Int, rows: Int) {
   Terminal.after(time, columns, rows)
   Signals.after(time, :winch)

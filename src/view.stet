@@ -49,7 +49,7 @@ pub fn show(edit app: App) {
       if ui.is_pressed(:escape) or ui.is_pressed(:char('d')) { app.demo = none }
     } else {
       show_game(app)
-      time_warning(edit app)
+      time_glance(edit app)
       handle_game_keys(edit app)
     }
   })
@@ -57,11 +57,11 @@ pub fn show(edit app: App) {
   if ui.is_pressed(:char('q')) { ui.quit() }
 }
 
-// The clock is read once for a whole run of keys, and their frame is only sent afterward. So a leak
-// or a question is timed from a timer's beat, which comes after that frame. It's `every` because
-// one warning can take another's place with no frame between them.
-fn time_warning(edit app: App) {
-  if app.is_asking() and app.shown_at is none and ui.every("drawn", 1ms) {
+// The clock is read once for a whole run of keys, and their frame is only sent afterward. So a
+// leak, a question or a ribbon is timed from a timer's beat, which comes after that frame. It's
+// `every` because one of them can take another's place with no frame between them.
+fn time_glance(edit app: App) {
+  if app.needs_a_glance() and app.shown_at is none and ui.every("drawn", 1ms) {
     app.note_shown(ui.elapsed())
   }
 }

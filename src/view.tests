@@ -195,6 +195,36 @@ test "Enter counts exactly when its warning has been on the screen for a tenth o
   }
 }
 
+test "Enter doesn't leave a cleared town until its ribbon has been up for a tenth of a second" {
+  var player = Player.new()
+
+  // The time that a leak was up for doesn't count toward the ribbon's.
+  _ = player.press("{to_the_fork}l")
+  player.wait(1m)
+  expect player.press("{from_the_fork}\r\r").contains("GOLD")
+
+  // The frame takes a millisecond to go out. A key that leaves the ribbon up doesn't delay Enter.
+  stray = each("", "l", " ", "\t", "\x1b")
+  player.wait(1ms + 99ms)
+  expect player.press("{stray}\r").contains("GOLD")
+  player.wait(1ms)
+  expect player.press("{stray}\r").contains("village no. 1  1 gold")
+}
+
+test "a ribbon's time starts over once it's been out of sight" {
+  (away, window, back) =
+    each(("u", (80, 24), "k"), ("?", (80, 24), "\r"), ("d", (80, 24), "d"), ("", (40, 10), ""))
+  var player = Player.new()
+  _ = player.press("{to_the_fork}{from_the_fork}")
+  player.wait(50ms)
+  player.session.resize(window)
+  expect not player.press(away).contains("GOLD")
+  player.wait(100ms)
+  player.session.resize((80, 24))
+  expect player.press("{back}\r").contains("GOLD")
+  expect player.confirm().contains("village no. 1")
+}
+
 test "undoing a placement brings back the cursor" {
   var player = Player.new()
   before = player.press("k")
@@ -278,7 +308,8 @@ test "a town keeps its best ribbon, which counts once" {
   expect player.press("{to_the_fork}  hjllk1l  1k").contains("1 silver")
   gold = player.press("r{to_the_fork}{from_the_fork}uk")
   expect gold.contains("1 gold") and not gold.contains("1 silver")
-  later = player.press("r{to_the_fork}  hjllk1l  1k\r")
+  _ = player.press("r{to_the_fork}  hjllk1l  1k")
+  later = player.confirm()
   expect later.contains("village no. 1  1 gold") and not later.contains("1 silver")
 }
 
@@ -336,7 +367,7 @@ test "a player who copies the sweeps wins gold in each size of town, and goes on
     expect player.app.scale == scale
     for move in copy player.app.game.puzzle.sweep { player.make(move) }
     expect player.press("").contains("GOLD")
-    _ = player.press("\r")
+    _ = player.confirm()
   }
 
   expect player.press("").contains("5 gold")
