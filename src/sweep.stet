@@ -7,10 +7,10 @@ import ./board { Board, Move }
 import ./town { Junction, Street, junctions }
 
 // A set of streets is a u64, with a bit for each.
-const max_streets = 64
+pub const max_streets = 64
 
 // A junction, and the set of streets that meet there.
-data Corner { junction: Junction, streets: u64 }
+pub data Corner { junction: Junction, streets: u64 }
 
 // Clearing one street. It needs a helper unless it's the last frozen street at `from`, in which
 // case that junction's guard can go.
@@ -40,9 +40,9 @@ pub fn find(streets: [Street]) -> List<Move> {
   panic("the streets aren't connected")
 }
 
-fn only(street: Size) -> u64 { u64(1) << street }
+pub fn only(street: Size) -> u64 { u64(1) << street }
 
-fn corner_at(junction: Junction, streets: [Street]) -> Corner {
+pub fn corner_at(junction: Junction, streets: [Street]) -> Corner {
   var meeting = u64(0)
   for index, street in streets {
     if street.touches(junction) { meeting |= only(index) }

@@ -1,0 +1,206 @@
+// Searches for a finish: moves that clear the town from any board, and never lose ground. It looks
+// at those in which snow follows nobody but a lone dancer, and each newcomer starts on a junction
+// with a dancer or a clear street, or anywhere on an empty map.
+//
+// In such a finish, the ground that's held is in patches, which only grow and merge. Each junction
+// of a patch that has a frozen street ties up one dancer as its guard, and the others can walk
+// anywhere in that patch. So the search only counts them, and looks for an order in which to clear
+// the streets.
+import ./board { Board }
+import ./sweep { Corner, corner_at, max_streets, only }
+import ./town { Street, junctions }
+
+// Here a junction is known by its position in `corners`, and a set of them is a u64, like a set of
+// streets.
+pub type Search {
+  corners: List<Corner>,
+  // The junctions at the ends of each street.
+  ends: List<(Size, Size)>,
+  // How many dancers a finish may have, counting those who are on the map.
+  limit: Size,
+  // The positions that are known to have no finish, whichever board they came from.
+  hopeless: Set<Position> = Set(),
+}
+
+// Junctions that are joined by clear streets, or just one that has a dancer in the snow. `spare`
+// counts the dancers there who aren't guards.
+data Patch { junctions: u64, spare: Size }
+
+// `reserve` counts the dancers who may still join.
+data Position { cleared: u64, patches: List<Patch>, reserve: Size }
+
+// Clearing one street from a patch. It needs a helper unless it's the last frozen street at `from`,
+// in which case that junction's guard can go.
+data Stomp { street: Size, from: Size, patch: Size, needs_helper: Bool }
+
+pub fn Search.new(streets: [Street], limit: Size) -> Search {
+  require streets.size <= max_streets
+
+  points = junctions(streets)
+  Search {
+    corners: points.map(junction => corner_at(junction, streets)),
+    ends: streets.map(
+      street => (
+        points.find(street.from) else panic("every end is a junction"),
+        points.find(street.to) else panic("every end is a junction"),
+      )
+    ),
+    limit,
+  }
+}
+
+fn has(set: u64, member: Size) -> Bool { (set & only(member)) != 0 }
+
+fn Search.far_end(self, street: Size, near: Size) -> Size {
+  (from, to) = @ends[street]
+  if from == near { to } else { from }
+}
+
+fn Search.frozen_at(self, junction: Size, cleared: u64) -> u64 {
+  @corners[junction].streets & ~cleared
+}
+
+// Returns the junction that each dancer is on.
+fn Search.places(self, board: Board) -> List<Size> {
+  board.dancers.map(place => {
+    @corners.find_where(corner => corner.junction == place) else panic("no dancer is off the map")
+  })
+}
+
+fn cleared_on(board: Board) -> u64 {
+  var cleared = u64(0)
+  for street, is_frozen in board.frozen {
+    if not is_frozen { cleared |= only(street) }
+  }
+
+  cleared
+}
+
+// Whether the first street may still be cleared from anywhere. A lone dancer who holds nothing can
+// walk to any junction with the snow behind them, unless they're in a dead end, whose street would
+// stay clear.
+fn Search.can_start_anywhere(self, places: [Size], cleared: u64) -> Bool {
+  match places {
+    [] => true
+    [place] => cleared == 0 and @corners[place].streets.count_ones() > 1
+    else => false
+  }
+}
+
+// Whether there's a finish from that board, which has to be of this town.
+pub fn Search.can_finish(edit self, board: Board) -> Bool {
+  (places, cleared) = (@places(board), cleared_on(board))
+  if max(places.size, 1) > @limit { return false }
+  if not @can_start_anywhere(places, cleared) { return @is_winnable(@position(places, cleared)) }
+  for start in 0..@corners.size {
+    if @is_winnable(@position([start], 0)) { return true }
+  }
+
+  false
+}
+
+fn Search.position(self, places: [Size], cleared: u64) -> Position {
+  var patches = List<Patch>()
+
+  // In this order, the same position always has the same list.
+  for place in places.sorted() {
+    if patches.any(patch => has(patch.junctions, place)) { continue }
+    held = @joined_to(place, cleared)
+    guards = Set.of(places.filter(at => has(held, at) and @frozen_at(at, cleared) != 0)).size
+    patches.push(Patch { junctions: held, spare: places.count(at => has(held, at)) - guards })
+  }
+
+  Position { cleared, patches, reserve: @limit - places.size }
+}
+
+// Returns the junctions that can be reached from `start` by clear streets.
+fn Search.joined_to(self, start: Size, cleared: u64) -> u64 {
+  var reached = only(start), before = u64(0)
+  while reached != before {
+    before = reached
+    for street, (from, to) in @ends {
+      both = only(from) | only(to)
+      if has(cleared, street) and (reached & both) != 0 { reached |= both }
+    }
+  }
+
+  reached
+}
+
+fn Search.is_winnable(edit self, take position: Position) -> Bool {
+  var stomps = @possible_stomps(position)
+  while stomps.first_where(stomp => @is_free(position, stomp)) is some(free) {
+    position = @after(position, free)
+    stomps = @possible_stomps(position)
+  }
+
+  if position.cleared.count_ones() == @ends.size { return true }
+  if @hopeless.has(position) { return false }
+  for stomp in stomps {
+    if @is_winnable(@after(copy position, stomp)) { return true }
+  }
+
+  @hopeless.add(position)
+  false
+}
+
+fn Search.possible_stomps(self, position: Position) -> List<Stomp> {
+  var stomps = List<Stomp>()
+  for index, patch in position.patches {
+    for from in 0..@corners.size {
+      if not has(patch.junctions, from) { continue }
+      var frozen = @frozen_at(from, position.cleared)
+      needs_helper = frozen.count_ones() > 1
+      if needs_helper and patch.spare == 0 and position.reserve == 0 { continue }
+      while frozen != 0 {
+        street = frozen.trailing_zeros()
+        stomps.push(Stomp { street, from, patch: index, needs_helper })
+        frozen ^= only(street)
+      }
+    }
+  }
+
+  stomps
+}
+
+// Whether the stomp can't make anything harder later, so that no other need be tried. A guard only
+// moves on, or a helper ends up spare again. A newcomer isn't free, since another patch may need
+// them more.
+fn Search.is_free(self, position: Position, stomp: Stomp) -> Bool {
+  if not stomp.needs_helper { return true }
+  to = @far_end(stomp.street, stomp.from)
+  position.patches[stomp.patch].spare > 0
+    and (@corners[to].streets == only(stomp.street)
+      or position.patches.any(patch => has(patch.junctions, to)))
+}
+
+fn Search.after(self, take position: Position, stomp: Stomp) -> Position {
+  var patch = position.patches[stomp.patch]
+  if stomp.needs_helper {
+    if patch.spare > 0 { patch.spare -= 1 } else { position.reserve -= 1 }
+  }
+
+  // The walker is spare if there's a guard at the far end already, and that junction's guard is if
+  // this was its last frozen street.
+  to = @far_end(stomp.street, stomp.from)
+  met = position.patches.find_where(other => has(other.junctions, to))
+  position.cleared |= only(stomp.street)
+  patch.junctions |= only(to)
+  if met is not none { patch.spare += 1 }
+  if @frozen_at(to, position.cleared) == 0 { patch.spare += 1 }
+  position.patches[stomp.patch] = patch
+
+  if met is some(other) and other != stomp.patch {
+    gone = position.patches.remove(max(other, stomp.patch))
+    edit kept = position.patches[min(other, stomp.patch)]
+    kept.junctions |= gone.junctions
+    kept.spare += gone.spare
+  }
+
+  // With just one patch, there's nowhere else to join.
+  if position.patches.size == 1 {
+    position.patches[0].spare += replace(edit position.reserve, 0)
+  }
+
+  position
+}

@@ -1,0 +1,104 @@
+import random
+import ./board { Move }
+import ./generate { Scale }
+import ./puzzle { Puzzle }
+import ./sketch { at, fork, lane, streets_of }
+import ./stray { allowed_moves, stray_move }
+
+fn has_finish(drawing: Str, moves: [Move], limit: Size) -> Bool {
+  var board = Board.new(streets_of(drawing), 7)
+  for move in moves { board = board.after(move) }
+  var search = Search.new(board.streets, limit)
+  search.can_finish(board)
+}
+
+test "the limit counts the dancers who are on the map" {
+  expect has_finish(fork, [], 2) and not has_finish(fork, [], 1) and not has_finish(lane, [], 0)
+  crowd = List.filled(3, Move.place(at(0, 0)))
+  expect has_finish(fork, crowd, 3) and not has_finish(fork, crowd, 2)
+}
+
+test "a lone dancer can walk through the snow to a better start, but two can't" {
+  expect has_finish(lane, [:place(at(1, 0))], 1)
+  expect not has_finish(lane, [:place(at(1, 0)), :place(at(2, 0))], 2)
+}
+
+const spectacles = """
+  +-+-+-+-+
+  | | | | |
+  +-+ + +-+
+  """
+
+test "a lone dancer in a dead end has to start there" {
+  expect has_finish(spectacles, [:place(at(2, 0))], 2)
+  expect not has_finish(spectacles, [:place(at(2, 1))], 2)
+}
+
+test "dancers who are apart in the snow need a newcomer to join one of them" {
+  apart = [Move.place(at(1, 0)), Move.place(at(3, 0))]
+  expect has_finish(spectacles, apart, 3) and not has_finish(spectacles, apart, 2)
+}
+
+test "the last newcomer isn't spent on a dead end in a patch that can't get any further" {
+  comb = """
+    +-+-+-+-+
+    | | | | |
+    + + + + +
+    """
+  expect has_finish(comb, [:place(at(2, 0)), :place(at(each(0, 4), 0))], 3)
+}
+
+// Whether a hint has to consider the move.
+fn is_in_scope(board: Board, move: Move) -> Bool {
+  if not board.losses(move).is_empty() { return false }
+  match move {
+    :walk(_, street) => board.dancers.size == 1 or not board.after(move).frozen[street]
+    :place(junction) => {
+      var has_clear_street = false
+      for index, street in board.streets {
+        if street.touches(junction) and not board.frozen[index] { has_clear_street = true }
+      }
+
+      board.dancers.is_empty() or board.dancers.has(junction) or has_clear_street
+    }
+  }
+}
+
+// A plain model, which tries every run of such moves under the real rules.
+fn model_has_finish(start: Board, limit: Size) -> Bool {
+  var waiting: List<Board> = [start], seen = Set<(List<(Int, Int)>, List<Bool>)>()
+  while waiting.pop() is some(board) {
+    if board.dancers.size > limit { continue }
+    if board.is_clear() { return true }
+    for move in allowed_moves(board) {
+      if not is_in_scope(board, move) { continue }
+      next = board.after(move)
+      position = (next.dancers.map(dancer => (dancer.x, dancer.y)).sorted(), next.frozen)
+      if not seen.has(position) {
+        seen.add(position)
+        waiting.push(next)
+      }
+    }
+  }
+
+  false
+}
+
+test "the search finds a finish exactly when trying every game does" (number: u32, seed: u32) {
+  var rng = random.new(seed)
+  puzzle = Puzzle.numbered([Scale.hamlet, Scale.village][rng.below(2)], number)
+  limit = rng.between(puzzle.par, puzzle.troupe)
+
+  // One search sees all the boards, as it does when it counts undos.
+  var board = Board.new(puzzle.streets, limit), search = Search.new(puzzle.streets, limit)
+  for _ in 0..12 {
+    expect search.can_finish(board) == model_has_finish(board, limit)
+    board = board.after(stray_move(board, edit rng))
+  }
+}
+
+test "an empty town of any size has a finish with its par" (scale: Scale, number: u32) {
+  puzzle = Puzzle.numbered(scale, number)
+  var search = Search.new(puzzle.streets, puzzle.par)
+  expect search.can_finish(puzzle.start())
+}

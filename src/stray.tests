@@ -1,0 +1,27 @@
+// Lets a test play badly, to reach boards that no sweep would.
+import random { Rng }
+import ./board { Board, Move }
+import ./town { junctions }
+
+pub fn allowed_moves(board: Board) -> List<Move> {
+  var moves: List<Move> = junctions(board.streets).map(junction => Move.place(junction))
+  for dancer in 0..board.dancers.size {
+    for street in 0..board.streets.size { moves.push(:walk(dancer, street)) }
+  }
+
+  moves.filter(move => board.allows(move))
+}
+
+// Picks a move at random. It's mostly a walk and seldom leaks, so that some ground gets held.
+pub fn stray_move(board: Board, edit rng: Rng) -> Move {
+  moves = allowed_moves(board)
+  loop {
+    move = moves[rng.below(moves.size)]
+    odds = match move {
+      :place(junction) => if board.dancers.has(junction) { 4 } else { 4 * board.streets.size }
+      :walk(..) => if board.losses(move).is_empty() { 1 } else { 10 }
+    }
+
+    if rng.below(odds) == 0 { return move }
+  }
+}
