@@ -6,7 +6,7 @@
 // of a patch that has a frozen street ties up one dancer as its guard, and the others can walk
 // anywhere in that patch. So the search only counts them, and looks for an order in which to clear
 // the streets.
-import ./board { Board }
+import ./board { Board, Move }
 import ./sweep { Corner, corner_at, max_streets, only }
 import ./town { Street, junctions }
 
@@ -91,12 +91,17 @@ fn Search.can_start_anywhere(self, places: [Size], cleared: u64) -> Bool {
 pub fn Search.can_finish(edit self, board: Board) -> Bool {
   (places, cleared) = (@places(board), cleared_on(board))
   if max(places.size, 1) > @limit { return false }
-  if not @can_start_anywhere(places, cleared) { return @is_winnable(@position(places, cleared)) }
+  if @can_start_anywhere(places, cleared) { return @first_start() is not none }
+  @is_winnable(@position(places, cleared))
+}
+
+// Returns a junction from which the snowy town can be cleared.
+fn Search.first_start(edit self) -> Size? {
   for start in 0..@corners.size {
-    if @is_winnable(@position([start], 0)) { return true }
+    if @is_winnable(@position([start], 0)) { return start }
   }
 
-  false
+  none
 }
 
 fn Search.position(self, places: [Size], cleared: u64) -> Position {
@@ -203,4 +208,84 @@ fn Search.after(self, take position: Position, stomp: Stomp) -> Position {
   }
 
   position
+}
+
+// Returns the first move of a finish that has at most `limit` dancers.
+//
+// It heads for the start or the stomp that takes the fewest moves to reach, of those that leave the
+// town winnable. That one is then a move nearer, so asking again after each move can't go round in
+// circles.
+pub fn first_move(board: Board, limit: Size) -> Move? {
+  var search = Search.new(board.streets, limit)
+  if not search.can_finish(board) { return none }
+  (places, cleared) = (search.places(board), cleared_on(board))
+  if search.can_start_anywhere(places, cleared) and search.move_to_start(places) is some(move) {
+    return move
+  }
+
+  position = search.position(places, cleared)
+  trips = search.trips(search.spare_dancers(places, cleared), places, cleared)
+  approaches = search.possible_stomps(position).map(stomp => search.approach(stomp, places, trips))
+  for approach in approaches.sorted_by(approach => approach.delay) {
+    if search.is_winnable(search.after(position, approach.stomp)) { return approach.move }
+  }
+
+  none
+}
+
+// Returns none if the lone dancer can start where they are.
+fn Search.move_to_start(edit self, places: [Size]) -> Move? {
+  if places.is_empty() { return :place(@corners[try @first_start()].junction) }
+  for trip in @trips([0], places, u64.max_value()) {
+    if @is_winnable(@position([trip.goal], 0)) { return :walk(0, try trip.first_street) }
+  }
+
+  none
+}
+
+// The first dancer on a junction is its guard, if it needs one.
+fn Search.spare_dancers(self, places: [Size], cleared: u64) -> List<Size> {
+  var spares = List<Size>()
+  for dancer, place in places {
+    if places[..dancer].has(place) or @frozen_at(place, cleared) == 0 { spares.push(dancer) }
+  }
+
+  spares
+}
+
+// A dancer's shortest walk to a junction. It has no first street if they're there already.
+data Trip { goal: Size, dancer: Size, length: Size = 0, first_street: Size? = none }
+
+// Returns a trip to each junction that those dancers can reach by those streets, shortest first.
+fn Search.trips(self, dancers: [Size], places: [Size], streets: u64) -> List<Trip> {
+  var trips = dancers.map(dancer => Trip { goal: places[dancer], dancer }), next = 0
+  while trips.get(next) is some(trip) {
+    next += 1
+    for street in 0..@ends.size {
+      if not has(streets & @corners[trip.goal].streets, street) { continue }
+      goal = @far_end(street, trip.goal)
+      if trips.any(known => known.goal == goal) { continue }
+      first_street = trip.first_street else street
+      trips.push(Trip { goal, dancer: trip.dancer, length: trip.length + 1, first_street })
+    }
+  }
+
+  trips
+}
+
+// The next move toward a stomp, and how many moves come before the one that clears its street.
+data Approach { stomp: Stomp, move: Move, delay: Size }
+
+// `trips` are those of the spare dancers. A newcomer only joins a patch that has none.
+fn Search.approach(self, stomp: Stomp, places: [Size], trips: [Trip]) -> Approach {
+  if not stomp.needs_helper {
+    guard = places.find(stomp.from) else panic("a junction on the edge of the snow has a guard")
+    return Approach { stomp, move: :walk(guard, stomp.street), delay: 0 }
+  }
+
+  trip = trips.first_where(trip => trip.goal == stomp.from)
+    else return Approach { stomp, move: :place(@corners[stomp.from].junction), delay: 1 }
+
+  street = trip.first_street else stomp.street
+  Approach { stomp, move: :walk(trip.dancer, street), delay: trip.length }
 }

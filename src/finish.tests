@@ -97,6 +97,31 @@ test "the search finds a finish exactly when trying every game does" (number: u3
   }
 }
 
+test "wherever there's a finish, taking the first move again and again clears the town" (
+  scale: Scale,
+  number: u32,
+  seed: u32,
+) {
+  var rng = random.new(seed)
+  puzzle = Puzzle.numbered(scale, number)
+  limit = rng.between(puzzle.par, puzzle.troupe)
+  var board = Board.new(puzzle.streets, limit), search = Search.new(puzzle.streets, limit)
+  for _ in 0..rng.below(12) { board = board.after(stray_move(board, edit rng)) }
+  if not search.can_finish(board) {
+    expect first_move(board, limit) is none
+    return
+  }
+
+  var seen = List<Board>()
+  while not board.is_clear() {
+    expect not seen.has(board)
+    seen.push(board)
+    move = first_move(board, limit) else panic("the finish was lost")
+    expect board.allows(move) and is_in_scope(board, move)
+    board = board.after(move)
+  }
+}
+
 test "an empty town of any size has a finish with its par" (scale: Scale, number: u32) {
   puzzle = Puzzle.numbered(scale, number)
   var search = Search.new(puzzle.streets, puzzle.par)
