@@ -1,0 +1,92 @@
+import random { Rng }
+import ./generate { Scale }
+import ./puzzle { Puzzle }
+import ./sketch { at, fork, lane, streets_of }
+import ./stray { stray_move }
+
+fn Game.make(edit self, move: Move) {
+  @attempt(move)
+  @insist()
+}
+
+fn game_after(drawing: Str, moves: [Move]) -> Game {
+  var game = Game.new(Puzzle.new("Sketch", streets_of(drawing)))
+  for move in moves { game.make(move) }
+  game
+}
+
+// A game that follows the sweep for a while, and then strays. It stops short of clearing the town.
+fn stray_game(scale: Scale, number: u32, edit rng: Rng) -> Game {
+  puzzle = Puzzle.numbered(scale, number)
+  var game = Game.new(puzzle)
+  for move in puzzle.sweep[..rng.below(2) * rng.below(puzzle.sweep.size)] { game.make(move) }
+  for _ in 0..rng.below(25) {
+    game.make(stray_move(game.board, edit rng))
+    if game.board.is_clear() { game.undo() }
+  }
+
+  game
+}
+
+test "each dancer who's on the map already counts toward the ribbon" {
+  (dancers, ribbon, undos) = each((2, Ribbon.gold, 0), (3, Ribbon.silver, 1), (4, Ribbon.green, 2))
+  hint = Hint.new(game_after(fork, List.filled(dancers, Move.place(at(0, 0)))))
+  expect hint.offer?.ribbon == ribbon and hint.undos_for_gold == undos
+}
+
+test "there's no offer if the whole troupe is stuck in the snow" {
+  stuck = [1, 2, 3].map(x => Move.place(at(x, 0)))
+  expect Hint.new(game_after("{lane}-+", stuck)) == Hint { offer: none, undos_for_gold: 2 }
+}
+
+test "a street is only pointed out if the move doesn't clear one" {
+  var game = game_after(lane, [:place(at(1, 0))])
+  expect Hint.new(game).offer is some(back)
+    and back.move() == :walk(0, 0)
+    and back.street_ahead == 0
+  game.make(:walk(0, 0))
+  expect Hint.new(game).offer is some(on) and on.move() == :walk(0, 0) and on.street_ahead is none
+}
+
+test "following the hints wins their ribbon, loses no ground, and clears what they point out" (
+  scale: Scale,
+  number: u32,
+  seed: u32,
+) {
+  var rng = random.new(seed)
+  var game = stray_game(scale, number, edit rng)
+  first = Hint.new(game).offer else return
+  var pointed_out: Size? = none
+  while not game.board.is_clear() {
+    offer = Hint.new(game).offer else panic("the hints gave out")
+    expect offer.ribbon == first.ribbon
+    before = copy game.board.frozen
+    game.attempt(offer.move())
+    expect game.leak is none
+
+    if game.board.frozen == before {
+      expect offer.street_ahead is some(street) and (pointed_out else street) == street
+    } else {
+      expect offer.street_ahead is none
+      if pointed_out is some(street) { expect before[street] and not game.board.frozen[street] }
+    }
+
+    pointed_out = offer.street_ahead
+  }
+
+  expect game.ribbon() == first.ribbon
+}
+
+test "a hint says gold after just as many undos as it gave, and not before" (
+  scale: Scale,
+  number: u32,
+  seed: u32,
+) {
+  var rng = random.new(seed)
+  var game = stray_game(scale, number, edit rng)
+  for left in reverse 0..=Hint.new(game).undos_for_gold {
+    hint = Hint.new(game)
+    expect hint.undos_for_gold == left and (hint.offer?.ribbon == :gold) == (left == 0)
+    game.undo()
+  }
+}
