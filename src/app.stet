@@ -4,6 +4,7 @@ import ./board { Move, keeps_ground }
 import ./demo { Demo }
 import ./game { Game, Ribbon }
 import ./generate { Scale }
+import ./hint { Hint, best_offer }
 import ./puzzle { Puzzle, max_troupe }
 import ./town { Direction, Junction, junctions }
 
@@ -28,6 +29,7 @@ pub type App {
   pub readonly notice: Notice? = none,
   // A departure that would throw away an unfinished game, and is waiting to be confirmed.
   pub readonly question: Departure? = none,
+  pub readonly hint: Hint? = none,
   // Since when the leak, the question or the ribbon has been on the screen, or none if it's yet to
   // be drawn. Times are counted from the start of the program.
   pub readonly shown_at: Duration? = none,
@@ -47,10 +49,18 @@ pub type App {
   claim if @game.leak is some(leak) {
     leak.move is :walk(dancer, _) and @focus == :leader(dancer) and @question is none
   }
+  // A hint is never out of date, and no leak or question is in its way.
+  claim if @hint is some(shown) {
+    not @game.board.is_clear()
+      and shown.offer == best_offer(@game.board, @game.puzzle.par)
+      and @game.leak is none
+      and @question is none
+  }
   // These rules cover any action that's added later, unless it's listed.
-  claim every method except [steer, ask_to_depart, confirm, note_shown] {
+  claim every method except [steer, make, ask_to_depart, confirm, note_shown] {
     @game.leak is none and @question is none
   }
+  claim every method except [ask_for_hint, confirm, note_shown] { @hint is none }
   // Only a ribbon that stays on the screen keeps its time.
   claim every method except [confirm, note_shown] {
     @shown_at is none
@@ -59,10 +69,10 @@ pub type App {
   claim every method except [confirm, undo, ask_to_depart, depart] {
     @game.puzzle == old @game.puzzle and keeps_ground(old @game.board, @game.board)
   }
-  claim every method except [steer, call_dancer, confirm, undo, ask_to_depart, depart] {
+  claim every method except [steer, call_dancer, make, confirm, undo, ask_to_depart, depart] {
     is_untouched(old @game, @game)
   }
-  claim every method except [steer] { @ribbons == old @ribbons }
+  claim every method except [steer, make, confirm] { @ribbons == old @ribbons }
 
 // Whether the game is as it was, apart from any leak.
 spec fn is_untouched(before: Game, after: Game) -> Bool {
@@ -77,6 +87,18 @@ spec fn has_made(move: Move, before: Game, after: Game) -> Bool {
     and after.past == before.past + [Frozen.of(before.board)]
 }
 
+// Whether the ribbon for a town that's just been cleared is in the tally, unless a better one was
+// there, and the tally is otherwise as it was.
+spec fn keeps_tally(before: App, after: App) -> Bool {
+  won = after.game.ribbon() else return after.ribbons == before.ribbons
+  town = (before.scale, before.number)
+  after.ribbons.get(town)
+      == (if before.ribbons.get(town) is some(best) and best.rank > won.rank { best } else { won })
+    and every other: (Scale, u32) {
+      other == town or after.ribbons.get(other) == before.ribbons.get(other)
+    }
+}
+
 pub fn App.new(scale: Scale, number: u32) -> App {
   claim result.scale == scale and result.number == number
   claim result.game.past.is_empty() and result.ribbons.is_empty()
@@ -85,12 +107,13 @@ pub fn App.new(scale: Scale, number: u32) -> App {
   App { scale, number, game: Game.new(puzzle), focus: :cursor(puzzle.streets[0].from) }
 }
 
-// Every action but `confirm` begins here, so a leak, a notice or a question only lasts until the
-// next one. A ribbon stays up, and so its time runs on.
+// Every action but `confirm` begins here, so a leak, a notice, a question or a hint only lasts
+// until the next one. A ribbon stays up, and so its time runs on.
 fn App.dismiss(edit self) {
   @game.back_away()
   @notice = none
   @question = none
+  @hint = none
   if not @game.board.is_clear() { @shown_at = none }
 }
 
@@ -98,6 +121,7 @@ fn App.dismiss(edit self) {
 // of sight.
 pub fn App.note_shown(edit self, since: Duration?) {
   claim @shown_at == since and @game == old @game and @question == old @question
+  claim @hint == old @hint
 
   @shown_at = since
 }
@@ -122,20 +146,8 @@ pub fn App.steer(edit self, direction: Direction) {
     is_untouched(old @game, @game) and @game.leak is none
   }
 
-  // The move that clears the town enters its ribbon in the tally, unless a better one is there.
-  spec town = (old @scale, old @number)
-  claim if not board.is_clear() and @game.ribbon() is some(won) {
-    @ribbons.get(town)
-      == if (old @ribbons).get(town) is some(best) and best.rank > won.rank { best } else { won }
-  } else {
-    @ribbons == old @ribbons
-  }
-
-  claim every other: (Scale, u32) {
-    other == town or @ribbons.get(other) == (old @ribbons).get(other)
-  }
-
-  claim (@scale, @number) == town
+  claim if board.is_clear() { @ribbons == old @ribbons } else { keeps_tally(old self, self) }
+  claim (@scale, @number) == (old @scale, old @number)
   claim @question is none
 
   @dismiss()
@@ -154,13 +166,26 @@ pub fn App.steer(edit self, direction: Direction) {
       }
 
       // allow(slow-guard): it looks at a few dozen streets, once for each key
-      @game.attempt(:walk(dancer, street))
-      if @game.leak is none and @game.board.frozen[street] { @notice = :snow_followed }
-
-      if @game.ribbon() is some(won) {
-        keep_best(edit @ribbons.get_or_insert((@scale, @number), won), won)
-      }
+      @make(:walk(dancer, street))
     }
+  }
+}
+
+// Gives that dancer the lead, and makes their move or brings up its leak.
+fn App.make(edit self, move: Move) {
+  require @game.board.allows(move) and not @game.board.is_clear()
+
+  @dismiss()
+  @focus = :leader(@game.board.mover(move))
+
+  // allow(slow-guard): it looks at a few dozen streets, once for each key
+  @game.attempt(move)
+  if move is :walk(_, street) and @game.leak is none and @game.board.frozen[street] {
+    @notice = :snow_followed
+  }
+
+  if @game.ribbon() is some(won) {
+    keep_best(edit @ribbons.get_or_insert((@scale, @number), won), won)
   }
 }
 
@@ -191,12 +216,7 @@ pub fn App.call_dancer(edit self) {
 
   match @focus {
     :leader(dancer) => @focus = :cursor(@game.board.dancers[dancer])
-    :cursor(here) => {
-      @focus = :leader(@game.board.dancers.size)
-
-      // allow(slow-guard): it looks at a few dozen streets, once for each key
-      @game.attempt(:place(here))
-    }
+    :cursor(here) => @make(:place(here))
   }
 }
 
@@ -212,8 +232,16 @@ pub fn App.lead_next(edit self) {
   @lead(if @focus is :leader(dancer) { (dancer + 1) % @game.board.dancers.size } else { 0 })
 }
 
-// Goes ahead with whatever is on offer: a departure, a move that leaks, or the town after a cleared
-// one.
+pub fn App.ask_for_hint(edit self) {
+  claim (@hint is none) == @game.board.is_clear()
+  claim @focus == old @focus
+
+  @dismiss()
+  if not @game.board.is_clear() { @hint = Hint.new(@game) }
+}
+
+// Goes ahead with whatever is on offer: a departure, a move that leaks, a hinted move, or the town
+// after a cleared one.
 pub fn App.confirm(edit self, now: Duration) {
   spec has_looked = old @shown_at is some(shown_at) and now - shown_at >= 100ms
   claim if ((old self).is_asking() or (old @game.board).is_clear()) and not has_looked {
@@ -229,8 +257,23 @@ pub fn App.confirm(edit self, now: Duration) {
     }
   }
 
+  // A hinted move is made at once, like any other. Its dancer leads, and if it wins a ribbon, that
+  // has yet to be seen.
+  claim if old @hint?.offer is some(offer) {
+    has_made(offer.move(), old @game, @game)
+      and keeps_ground(old @game.board, @game.board)
+      and keeps_tally(old self, self)
+      and @focus == :leader((old @game.board).mover(offer.move()))
+      and @hint is none
+      and @shown_at is none
+  } else {
+    @ribbons == old @ribbons
+  }
+
   // A stray Enter does no harm.
-  claim if not (old self).is_asking() and not (old @game.board).is_clear() {
+  claim if not (old self).is_asking()
+      and not (old @game.board).is_clear()
+      and old @hint?.offer is none {
     identical(self, old self)
   }
 
@@ -241,6 +284,8 @@ pub fn App.confirm(edit self, now: Duration) {
   } else if @game.leak is some(leak) {
     @notice = :lost(leak.lost.size)
     @game.insist()
+  } else if @hint?.offer is some(offer) {
+    @make(offer.move())
   } else if @game.board.is_clear() {
     @depart(if @scale is :city { :next_town } else { :next_size })
   }

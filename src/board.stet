@@ -93,6 +93,21 @@ pub fn Board.allows(self, move: Move) -> Bool {
   }
 }
 
+// The dancer who would make the move.
+pub fn Board.mover(self, move: Move) -> Size {
+  match move {
+    :place(_) => @dancers.size
+    :walk(dancer, _) => dancer
+  }
+}
+
+// Which way the move goes, if it's a walk.
+pub fn Board.heading(self, move: Move) -> Direction? {
+  :walk(dancer, street) = move else return none
+  here = @dancers[dancer]
+  Direction.all.first_where(direction => here.faces(@streets[street].far_end(here), direction))
+}
+
 // Returns the board after the move, once the snow has answered it.
 pub fn Board.after(self, move: Move) -> Board {
   require @allows(move)

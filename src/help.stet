@@ -16,6 +16,7 @@ const keys = [
   ("space", "bring out the cursor, then place a dancer there"),
   ("tab, 1-7", "choose which dancer leads"),
   ("enter, esc", "go ahead with a move that leaks, or back away"),
+  ("i", "ask for a hint, whose move enter then makes"),
   ("u, r", "undo a move, or restart the town"),
   ("n, s", "go to the next town, or to another size"),
   ("d", "watch a demonstration"),

@@ -2,11 +2,12 @@
 import extra/term_ui as ui
 import extra/tui { Key, Style }
 import ./app { App }
-import ./board { Board }
+import ./board { Board, Move }
 import ./costumes { costumes }
 import ./demo { Demo }
 import ./game { Game, Ribbon }
 import ./help
+import ./hint { Hint }
 import ./map { Marks }
 import ./sidebar { alarm, muted, ribbon_color }
 import ./town { Direction }
@@ -79,6 +80,7 @@ fn handle_game_keys(edit app: App) {
 
   if ui.is_pressed(:tab) { app.lead_next() }
   if ui.is_pressed(:char(' ')) { app.call_dancer() }
+  if ui.is_pressed(:char('i')) { app.ask_for_hint() }
   if ui.is_pressed(:enter) { app.confirm(ui.elapsed()) }
   if ui.is_pressed(:escape) { app.cancel() }
   if ui.is_pressed(:char('u')) or ui.is_pressed(:backspace) { app.undo() }
@@ -120,6 +122,7 @@ fn show_game(app: App) {
     ("space", "new dancer"),
     ("tab/1-7", "switch dancer"),
     ("u", "undo"),
+    ("i", "hint"),
   ])
   key_line([
     ("d", "demo"),
@@ -228,6 +231,8 @@ fn advice(app: App) -> Text {
     return "Leak! If this junction is left unguarded, snow takes back {streets(leak.lost.size)}, marked xxx. Press Enter to go anyway, or Esc to stay."
   }
 
+  if app.hint is some(hint) { return wording(hint, app.game.board) }
+
   match (app.notice, app.focus) {
     (some(:no_street), _) => "No street goes that way."
     (some(:nobody_left), _) => "The whole troupe is out on the streets already."
@@ -236,6 +241,26 @@ fn advice(app: App) -> Text {
     (none, :cursor(_)) =>
       "Choose a junction for {costumes[app.game.board.dancers.size].name}, and press Space."
     (none, :leader(dancer)) => "{costumes[dancer].name} is ready to stomp."
+  }
+}
+
+fn wording(hint: Hint, board: Board) -> Text {
+  way_back = "back with {hint.undos_for_gold.with_noun("undo", "undos")} for gold"
+  offer = hint.offer
+    else return "The hint sees no way to finish from here without losing ground.\nYou can go {way_back}."
+
+  alternative = if offer.ribbon is :gold { "" } else { ", or go {way_back}" }
+  "Hint for {offer.ribbon}: {move_in_words(offer.move(), board)}.\nPress Enter to make that move{alternative}."
+}
+
+fn move_in_words(move: Move, board: Board) -> Text {
+  name = costumes[board.mover(move)].name
+  match board.heading(move) {
+    none => "{name} joins"
+    some(:north) => "{name} walks up"
+    some(:east) => "{name} walks right"
+    some(:south) => "{name} walks down"
+    some(:west) => "{name} walks left"
   }
 }
 

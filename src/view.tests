@@ -295,7 +295,7 @@ test "no key that's typed during the demonstration reaches the game" {
   before = player.press(to_the_fork)
   game = copy player.app.game
   _ = player.press("ld")
-  for key in "hjkl \t\r\x7fu1rns?".chars {
+  for key in "hjkl \ti\r\x7fu1rns?".chars {
     player.wait(1s)
     expect player.press("{key}").contains("DEMONSTRATION")
   }
@@ -579,4 +579,156 @@ test "the largest troupe and the whole of a city fit the smallest window" {
     screen = player.press("")
     expect screen.contains("Puddle   green") and not screen.contains("…")
   }
+}
+
+// Presses i and Enter until the town is clear, and returns the last screen. Each hint has to name
+// that ribbon and the move that Enter then makes.
+fn Player.follow_hints(edit self, ribbon: Str) -> Text {
+  while not @app.game.board.is_clear() {
+    before = copy @app.game.board
+    hint = @press("i")
+    screen = @press("\r")
+    after = copy @app.game.board
+    :leader(dancer) = @app.focus else panic("nobody took the lead")
+    there = after.dancers[dancer]
+    deed = match before.dancers.get(dancer) {
+      none => "joins"
+      some(here) if there.x < here.x => "walks left"
+      some(here) if there.x > here.x => "walks right"
+      some(here) if there.y < here.y => "walks up"
+      some(here) if there.y > here.y => "walks down"
+      else => panic("the leader didn't move")
+    }
+
+    expect hint.contains("Hint for {ribbon}: {costumes[dancer].name} {deed}")
+    expect hint.contains("go back with") == (ribbon != "gold")
+    expect not hint.contains("…") and not screen.contains("Hint for")
+    for street, was_frozen in before.frozen { expect was_frozen or not after.frozen[street] }
+  }
+
+  @press("")
+}
+
+test "following the hints from the start wins gold" {
+  (scale, number, streets, dancers) = each((Scale.hamlet, 1, 9, 2), (Scale.city, 3, 40, 5))
+  var player = Player.new(scale, u32(number))
+  player.session.resize((min_columns, min_rows))
+  expect player.press("i").contains("Hint for gold: Bramble joins")
+  expect player.app.game.board.dancers.is_empty()
+  screen = player.follow_hints("gold")
+  expect screen.contains("{streets} of {streets} streets clear")
+    and screen.contains("You used {dancers} dancers")
+    and screen.contains("1 gold")
+}
+
+test "a poor start can still win gold, with no undos" {
+  var player = Player.new()
+  hint = player.press(" i")
+  expect hint.contains("Hint for gold: Bramble walks") and hint.contains("make that move.")
+  expect player.follow_hints("gold").contains("1 gold")
+}
+
+test "a hint takes a leak away, and one u takes its move back" {
+  var player = Player.new()
+  expect player.press("llk j").contains("1 of 9 streets clear")
+  game = copy player.app.game
+  expect player.press("j").contains("Leak!")
+  player.wait(1s)
+  hint = player.press("i")
+  expect hint.contains("Hint for gold") and not hint.contains("Leak!") and not hint.contains("xxx")
+  expect player.press("\r").contains("1 of 9 streets clear") and player.app.game != game
+  _ = player.press("u")
+  expect player.app.game == game and game.board.dancers == [Junction { x: 3, y: 1 }]
+  _ = player.press("i\x1b")
+  expect not player.confirm().contains("Hint for") and player.app.game == game
+}
+
+test "a hint takes a question away" {
+  var player = Player.new()
+  _ = player.press("{to_the_fork}{each("r", "n", "s")}")
+  player.wait(1s)
+  expect not player.press("i").contains("Give up")
+  expect player.confirm().contains("hamlet no. 1") and player.app.game.past.size == 4
+}
+
+test "a hint counts down the undos for gold" {
+  var player = Player.new(:village)
+  expect player.press("   l  lj2j").contains("4 of 15 streets clear")
+  expect player.app.game.board.dancers.size == 3
+  first = player.press("i")
+  expect first.contains("Hint for silver") and first.contains("with 3 undos for gold")
+  second = player.press("uui")
+  expect second.contains("Hint for silver") and second.contains("with 1 undo for gold")
+  third = player.press("ui")
+  expect third.contains("Hint for gold") and third.contains("make that move.")
+}
+
+test "hints for silver bring out no more dancers than that allows" {
+  var player = Player.new()
+  hint = player.press("   l1jllk  i")
+  expect hint.contains("5 of 9 streets clear") and player.app.game.board.dancers.size == 3
+  expect hint.contains("Hint for silver") and hint.contains("with 7 undos for gold")
+  expect player.follow_hints("silver").contains("1 silver")
+  expect player.app.game.board.dancers.size == 3
+}
+
+test "a hint that sees no way offers no move" {
+  var player = Player.new(:village, 3)
+  player.session.resize((min_columns, min_rows))
+  green = player.press("   1j  hk1l  1k  i")
+  expect green.contains("5 of 15 streets clear") and player.app.game.board.dancers.size == 5
+  expect green.contains("Hint for green") and green.contains("with 8 undos for gold")
+  walked = player.press("l")
+  expect walked.contains("6 of 15 streets clear") and walked.contains("Old Horn is ready")
+  stuck = player.press("i")
+  expect stuck.contains("sees no way") and stuck.contains("with 9 undos for gold")
+  expect not stuck.contains("Enter") and not stuck.contains("…")
+  app = copy player.app
+  expect player.confirm() == stuck and player.app == app
+}
+
+test "two Enters on the last hint leave the ribbon on the screen" {
+  var player = Player.new()
+  _ = player.press("i")
+  while player.app.hint?.offer is some(offer) and offer.moves.size > 1 { _ = player.press("\ri") }
+  player.wait(1s)
+  won = player.press("\r\r")
+  expect won.contains("GOLD") and player.press("i") == won
+  player.wait(200ms)
+  expect player.press("{each("", "i")}\r").contains("village no. 1  1 gold")
+}
+
+test "any other key withdraws a hint, and does what it would have done without one" {
+  start = each("", to_the_fork, "{to_the_fork} ", "{to_the_fork}  h", "{to_the_fork}l")
+  var asker = Player.new(), other = Player.new()
+  _ = asker.press("{start}i")
+  _ = other.press(start)
+  (with_hint, without) = (copy asker.app, copy other.app)
+  expect with_hint.game.board == without.game.board and with_hint.game.past == without.game.past
+  for key in "hjkl \t127\x1bu\x7fd?rns".chars {
+    (asker.app, other.app) = (with_hint, without)
+    expect asker.press("{key}") == other.press("{key}") and asker.app == other.app
+  }
+}
+
+test "the same board gives the same hint, wherever the focus is and however often it's asked" {
+  var first = Player.new(:town), second = Player.new(:town)
+  _ = first.press("   i")
+  _ = second.press("   i\ru1 ii")
+  expect first.app.hint is not none and first.app.hint == second.app.hint
+}
+
+test "i does nothing on the help page or in a window that's too small" {
+  (keys, window) = each(("?", (80, 24)), ("l", (40, 10)))
+  var player = Player.new()
+  _ = player.press("{to_the_fork}{keys}")
+  player.session.resize(window)
+  (screen, app) = (player.press(""), copy player.app)
+  expect player.press("i") == screen and player.app == app
+}
+
+test "the hint's key is listed at the foot of the screen and on the help page" {
+  var player = Player.new()
+  player.session.resize((min_columns, min_rows))
+  expect player.press("").contains("i hint") and player.press("?").contains("ask for a hint")
 }
