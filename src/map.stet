@@ -1,19 +1,31 @@
-// Draws the town. Snow, clear streets and leaks each have their own characters, so the map can be
-// read without color.
+// Draws the town. Snow, clear streets, leaks and hints each have their own characters, so the map
+// can be read without color.
 import extra/tui { Frame, Style }
-import ./board { Board }
+import ./board { Board, Move }
 import ./costumes { costumes }
 import ./game { Leak }
 import ./scenery
+import ./sidebar { arrow }
 import ./town { Junction, Street, junctions }
 
 // What to point out on the map.
-pub data Marks { leader: Size? = none, cursor: Junction? = none, leak: Leak? = none }
+pub data Marks {
+  leader: Size? = none,
+  cursor: Junction? = none,
+  leak: Leak? = none,
+  // A hint's move, and the street that will be cleared next if that move clears none.
+  hinted: Move? = none,
+  street_ahead: Size? = none,
+}
+
+pub const join_mark = "+"
+pub const ahead_mark = "•"
 
 const snow_style = Style { color: :numbered(231), background: :numbered(110) }
 const spring_style = Style { color: :numbered(70) }
 const lost_style = Style { color: :numbered(231), background: :numbered(160), bold: true }
 const source_style = Style { color: :numbered(160), background: :numbered(153), bold: true }
+const hint_style = Style { color: :numbered(231), background: :numbered(91), bold: true }
 
 // The widest group of dancers, with its leader's arms, takes this many columns.
 const group_width = 7
@@ -49,6 +61,10 @@ pub fn draw(edit frame: Frame, board: Board, marks: Marks) {
   draw_scenery(edit frame, layout, board, points)
   for index, street in board.streets {
     draw_street(edit frame, layout, street, look_of(board, index, marks.leak))
+  }
+
+  for index, street in board.streets {
+    draw_beside(edit frame, layout, street, hint_marks(board, index, marks))
   }
 
   for junction in points { draw_junction(edit frame, layout, board, junction, marks) }
@@ -113,6 +129,37 @@ fn draw_street(edit frame: Frame, layout: Layout, street: Street, look: Look) {
   }
 }
 
+// A street can have both marks, as when a lone dancer walks it to start from its other end.
+fn hint_marks(board: Board, index: Size, marks: Marks) -> List<Str> {
+  var signs = List<Str>()
+  if marks.hinted is some(move) and move is :walk(_, walked) and walked == index {
+    signs.push(arrow(board.heading(move) else panic("a street runs along the grid")))
+  }
+
+  if marks.street_ahead == index { signs.push(ahead_mark) }
+  signs
+}
+
+// Lines both sides of the street with the signs in turn. Unlike a leak's, they leave the street
+// itself showing.
+fn draw_beside(edit frame: Frame, layout: Layout, street: Street, signs: [Str]) {
+  if signs.is_empty() { return }
+  (left, top) = layout.cell(street.from)
+  (right, bottom) = layout.cell(street.to)
+  for side in [-1, 1] {
+    if top == bottom {
+      first = (left + right) / 2 - 1
+      for i in 0..3 {
+        frame.put(first + i, top + side, signs[i % signs.size], hint_style)
+      }
+    } else {
+      for i in 0..bottom - top - 1 {
+        frame.put(left + 2 * side, top + 1 + i, signs[i % signs.size], hint_style)
+      }
+    }
+  }
+}
+
 fn draw_junction(
   edit frame: Frame,
   layout: Layout,
@@ -136,6 +183,13 @@ fn draw_junction(
     style = Style { color: :numbered(16), background: :numbered(226), bold: true }
     frame.put(min(left, column - 1) - 1, row, "[", style)
     frame.put(max(left + width, column + 2), row, "]", style)
+  }
+
+  // A newcomer never joins more than one dancer, so this is no wider than the widest group.
+  if marks.hinted == :place(junction) {
+    is_framed = marks.cursor == junction or (marks.leader is some(leader) and group.has(leader))
+    reach = width / 2 + if is_framed { 2 } else { 1 }
+    for side in [-1, 1] { frame.put(column + side * reach, row, join_mark, hint_style) }
   }
 
   if marks.leader is some(leader) and group.has(leader) {

@@ -50,6 +50,22 @@ test "snow that would leak in points at the junction from each side" {
   expect frame.text().contains(">\{1}<") and frame.text().count(arrow) == 2
 }
 
+test "a hint marks where a newcomer joins, outside the cursor, and the street that's next" {
+  expect picture([], Marks { cursor: at(1, 0), hinted: :place(at(1, 0)), street_ahead: 0 }) == """
+    |  ░*░░░░+[░*░]+░░░░*░
+    |      ••• ░░░
+    |          ░*░
+    """
+}
+
+test "a street that's both walked and cleared next has both marks" {
+  expect picture([:place(at(1, 0))], Marks { hinted: :walk(0, 1), street_ahead: 1 }) == """
+    |  ░*░░░░░░\{1}░░░░░░*░
+    |          ░░░ →•→
+    |          ░*░
+    """
+}
+
 test "dancers share a junction, with the leader first" {
   crowd = List.filled(4, Move.place(at(1, 0)))
   expect picture(crowd[..3], Marks { leader: 1 }).contains("\{213}")

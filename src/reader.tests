@@ -44,3 +44,24 @@ pub fn Reader.shows_leader(self, screen: Str, dancer: Size, junction: Junction) 
     line[left] == '\\' and line[left + 1] == '{' and "{line[left + 2]}" == "{dancer + 1}"
   })
 }
+
+// Returns the streets that have that sign right beside them.
+pub fn Reader.streets_marked(self, screen: Str, sign: Char) -> List<Street> {
+  rows = screen.lines().map(line => line.char_list())
+  @streets.filter(street => {
+    ((left, top), (right, bottom)) = (@cells[street.from], @cells[street.to])
+    var beside = List<(Int, Int)>()
+    for column in left + 3..=right - 3 { beside.extend([(column, top - 1), (column, top + 1)]) }
+    for row in top + 1..bottom { beside.extend([(left - 2, row), (left + 2, row)]) }
+    beside.any(((column, row)) => rows[row].get(column) == sign)
+  })
+}
+
+// Returns the junctions that have a plus on each side.
+pub fn Reader.joining_places(self, screen: Str) -> List<Junction> {
+  rows = screen.lines().map(line => line.char_list())
+  @cells.keys().filter(junction => {
+    (column, row) = @cells[junction]
+    [2, 3].any(gap => rows[row].get(column - gap) == '+' and rows[row].get(column + gap) == '+')
+  })
+}

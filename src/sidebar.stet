@@ -19,7 +19,7 @@ pub table ribbon_color(ribbon: Ribbon) -> Color {
   :green  => :numbered(70)
 }
 
-table arrow(direction: Direction) -> Str {
+pub table arrow(direction: Direction) -> Str {
   :north => "↑"
   :east  => "→"
   :south => "↓"

@@ -8,7 +8,7 @@ import ./demo { Demo }
 import ./game { Game, Ribbon }
 import ./help
 import ./hint { Hint }
-import ./map { Marks }
+import ./map { Marks, ahead_mark, join_mark }
 import ./sidebar { alarm, muted, ribbon_color }
 import ./town { Direction }
 
@@ -96,9 +96,14 @@ fn marks_for(app: App) -> Marks {
   claim result.leak == app.game.leak
   claim if result.leak is some(leak) { leak.move is :walk(dancer, _) and result.leader == dancer }
 
+  // It's also given any hinted move that Enter would make.
+  claim result.hinted == app.hint?.offer?.move()
+  claim result.street_ahead == app.hint?.offer?.street_ahead
+
+  hint = Marks { hinted: app.hint?.offer?.move(), street_ahead: app.hint?.offer?.street_ahead }
   match app.focus {
-    :cursor(junction) => Marks { cursor: junction }
-    :leader(dancer) => Marks { leader: dancer, leak: app.game.leak }
+    :cursor(junction) => Marks { ..hint, cursor: junction }
+    :leader(dancer) => Marks { ..hint, leader: dancer, leak: app.game.leak }
   }
 }
 
@@ -250,13 +255,19 @@ fn wording(hint: Hint, board: Board) -> Text {
     else return "The hint sees no way to finish from here without losing ground.\nYou can go {way_back}."
 
   alternative = if offer.ribbon is :gold { "" } else { ", or go {way_back}" }
-  "Hint for {offer.ribbon}: {move_in_words(offer.move(), board)}.\nPress Enter to make that move{alternative}."
+  point = if offer.street_ahead is none {
+    "and clears a street"
+  } else {
+    "to clear the street marked {ahead_mark} next"
+  }
+
+  "Hint for {offer.ribbon}: {move_in_words(offer.move(), board)}, {point}.\nPress Enter to make that move{alternative}."
 }
 
 fn move_in_words(move: Move, board: Board) -> Text {
   name = costumes[board.mover(move)].name
   match board.heading(move) {
-    none => "{name} joins"
+    none => "{name} joins at {join_mark}"
     some(:north) => "{name} walks up"
     some(:east) => "{name} walks right"
     some(:south) => "{name} walks down"

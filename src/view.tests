@@ -4,6 +4,7 @@ import ./board { Move }
 import ./generate { Scale }
 import ./puzzle { max_troupe }
 import ./reader { Reader, Seen }
+import ./stray { stray_move }
 import ./town { Junction, Street }
 
 type Player { app: App, session: ui.Session }
@@ -613,12 +614,90 @@ test "following the hints from the start wins gold" {
   (scale, number, streets, dancers) = each((Scale.hamlet, 1, 9, 2), (Scale.city, 3, 40, 5))
   var player = Player.new(scale, u32(number))
   player.session.resize((min_columns, min_rows))
-  expect player.press("i").contains("Hint for gold: Bramble joins")
+  reader = Reader.new(copy player.app.game.board.streets, player.press(""))
+  hint = player.press("i")
+  expect hint.contains("Hint for gold: Bramble joins") and not hint.contains("\{1}")
+  expect reader.joining_places(hint).size == 1 and reader.streets_marked(hint, '•').size == 1
   expect player.app.game.board.dancers.is_empty()
   screen = player.follow_hints("gold")
   expect screen.contains("{streets} of {streets} streets clear")
     and screen.contains("You used {dancers} dancers")
     and screen.contains("1 gold")
+}
+
+// Expects the hint to have changed nothing on the map but cells of its own marks, which cover no
+// dancer and no cursor.
+fn expect_only_hint_marks(plain: Str, hinted: Str) {
+  (before, after) = (plain.lines(), hinted.lines())
+  for row in 0..before.size - 4 {
+    (was, now) = (before[row].char_list(), after[row].char_list())
+    expect now.size >= was.size
+    for column, sign in now {
+      if sign == (was.get(column) else ' ') { continue }
+
+      // A cottage's windows aren't a cursor.
+      covered = before[row].replace("|[]|", "|__|").char_list().get(column) else ' '
+      expect sign is '←' | '↑' | '→' | '↓' | '•' | '+'
+      expect covered is not '1'..='7' | '{' | '}' | '[' | ']' | '*' | 'o' | '┃'
+      expect sign == '+' or covered is not '░' | '━'
+    }
+  }
+}
+
+test "the map marks the move that Enter makes and the next street cleared, and hides nothing" (
+  scale: Scale,
+  number: u32,
+  seed: u32,
+) {
+  var player = Player.new(scale, number), rng = random.new(seed)
+  player.session.resize(
+    (min_columns + rng.below(2) * rng.below(30), min_rows + rng.below(2) * rng.below(12))
+  )
+  streets = copy player.app.game.board.streets
+  reader = Reader.new(streets, player.press(""))
+  for _ in 0..rng.below(10) {
+    player.make(stray_move(player.app.game.board, edit rng))
+    if player.app.is_asking() { _ = player.confirm() }
+  }
+
+  var pointed_out = List<Street>()
+  while not player.app.game.board.is_clear() {
+    // The cursor or any leader may be next to the marks.
+    plain = player.press(["\x1b", "\x1b ", "\t"][rng.below(3)])
+    hinted = player.press("i")
+    expect_only_hint_marks(plain, hinted)
+    expect reader.looks(hinted) == reader.looks(plain)
+    if hinted.contains("sees no way") {
+      expect hinted.lines()[..hinted.lines().size - 4] == plain.lines()[..plain.lines().size - 4]
+      return
+    }
+
+    before = copy player.app.game.board
+    _ = player.press("\r")
+    after = copy player.app.game.board
+    :leader(dancer) = player.app.focus else panic("nobody took the lead")
+    (here, there) = (before.dancers.get(dancer), after.dancers[dancer])
+    expect reader.joining_places(hinted) == if here is none { [there] } else { [] }
+    for (sign, dx, dy) in [('←', -1, 0), ('↓', 0, 1), ('↑', 0, -1), ('→', 1, 0)] {
+      from = Junction { x: there.x - dx, y: there.y - dy }
+      walked =
+        streets.filter(street => here == from and street.touches(from) and street.touches(there))
+      expect reader.streets_marked(hinted, sign) == walked
+    }
+
+    ahead = reader.streets_marked(hinted, '•')
+    if after.frozen == before.frozen {
+      expect ahead.size == 1 and hinted.contains("marked • next")
+      expect pointed_out.is_empty() or ahead == pointed_out
+    } else {
+      expect ahead.is_empty() and hinted.contains("and clears a street")
+      for street in pointed_out {
+        expect not after.frozen[streets.find(street) else panic("it's on the map")]
+      }
+    }
+
+    pointed_out = ahead
+  }
 }
 
 test "a poor start can still win gold, with no undos" {
