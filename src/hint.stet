@@ -1,6 +1,6 @@
 // What a hint says about a game. The search isn't trusted, so before a ribbon is named, all the
 // moves that further hints would give are played out under the real rules.
-import ./board { Board, Move }
+import ./board { Board, Move, keeps_ground }
 import ./finish { Search, first_move }
 import ./game { Game, Ribbon, ribbon_for }
 
@@ -21,12 +21,18 @@ pub data Hint { offer: Offer?, undos_for_gold: Size }
 pub fn Hint.new(game: Game) -> Hint {
   require not game.board.is_clear()
 
+  claim result.offer == best_offer(game.board, game.puzzle.par)
+  claim (result.undos_for_gold == 0) == (result.offer?.ribbon == :gold)
+  claim result.undos_for_gold <= game.past.size
+
   offer = best_offer(game.board, game.puzzle.par)
   Hint { offer, undos_for_gold: if offer?.ribbon == :gold { 0 } else { undos_for_gold(game) } }
 }
 
 // One search serves for all the earlier boards, since a long game keeps meeting the same positions.
 fn undos_for_gold(game: Game) -> Size {
+  claim 1 <= result <= game.past.size
+
   var search = Search.new(game.puzzle.streets, game.puzzle.par)
   for index, earlier in reverse game.past {
     if search.can_finish(earlier.value) { return game.past.size - index }
@@ -35,8 +41,28 @@ fn undos_for_gold(game: Game) -> Size {
   panic("the town's own sweep is a finish from the first board")
 }
 
+// Whether the moves are those that the search picks one after another, are all allowed, never lose
+// ground, and end as soon as the town is clear, with at most `limit` dancers on it.
+spec fn is_played_out(moves: [Move], board: Board, limit: Size) -> Bool {
+  move = moves.first() else return not board.frozen.has(true) and board.dancers.size <= limit
+  step = safe_step(board, limit) else return false
+  step.move == move and is_played_out(moves[1..], step.next, limit)
+}
+
 pub fn best_offer(board: Board, par: Size) -> Offer? {
   require not board.is_clear()
+
+  claim if result is some(offer) {
+    par <= offer.limit <= board.troupe
+      and offer.ribbon == ribbon_for(offer.limit, par)
+      and is_played_out(offer.moves, board, offer.limit)
+      and board.allows(offer.move())
+  }
+
+  // No finish that the search finds with fewer dancers is passed over.
+  claim every limit in par..=board.troupe {
+    if first_move(board, limit) is not none { result is some(offer) and offer.limit <= limit }
+  }
 
   for limit in par..=board.troupe {
     if first_move(board, limit) is none { continue }
@@ -53,20 +79,29 @@ pub fn best_offer(board: Board, par: Size) -> Offer? {
 }
 
 // Asks the search afresh for each move, just as further hints would.
-fn play_out(start: Board, limit: Size) -> List<Move> {
-  var board = copy start, moves = List<Move>()
-  while not board.is_clear() {
-    move = first_move(board, limit) else panic("the search lost its finish")
-    if not board.allows(move) or not board.losses(move).is_empty() {
-      panic("the search's move isn't safe")
-    }
+fn play_out(board: Board, limit: Size) -> List<Move> {
+  claim is_played_out(result, board, limit)
 
-    board = board.after(move)
-    moves.push(move)
+  if board.is_clear() and board.dancers.size <= limit { return [] }
+  step = safe_step(board, limit) else panic("the search's finish doesn't work")
+  [step.move] + play_out(step.next, limit)
+}
+
+data Step { move: Move, next: Board }
+
+// Returns the search's move and the board after it, if the rules allow it and it loses nothing.
+fn safe_step(board: Board, limit: Size) -> Step? {
+  claim if result is some(step) {
+    not board.is_clear()
+      and first_move(board, limit) == step.move
+      and board.allows(step.move)
+      and step.next == board.after(step.move)
+      and keeps_ground(board, step.next)
   }
 
-  if board.dancers.size > limit { panic("the search used too many dancers") }
-  moves
+  move = try first_move(board, limit)
+  if board.is_clear() or not board.allows(move) or not board.losses(move).is_empty() { return none }
+  Step { move, next: board.after(move) }
 }
 
 fn street_ahead(moves: [Move], start: Board) -> Size? {
@@ -79,4 +114,41 @@ fn street_ahead(moves: [Move], start: Board) -> Size? {
   }
 
   panic("a finish clears the town")
+}
+
+// A hinted move loses no ground. It either clears the town for that ribbon or a better one, or else
+// the next hint names as good a ribbon and is nearer the end: it has fewer dancers, or as many and
+// fewer moves. Neither can go down forever, so following the hints wins.
+pub proof fn following_hints_wins(board: Board, par: Size, offer: Offer, next: Board) {
+  require not board.is_clear() and best_offer(board, par) == offer
+  require board.allows(offer.move()) and next == board.after(offer.move())
+
+  claim keeps_ground(board, next)
+  claim if next.is_clear() { ribbon_for(next.dancers.size, par).rank >= offer.ribbon.rank }
+  claim if not next.is_clear() {
+    if best_offer(next, par) returns found {
+      found is some(later)
+        and later.ribbon.rank >= offer.ribbon.rank
+        and (later.limit < offer.limit
+          or (later.limit == offer.limit and later.moves == offer.moves[1..]))
+    }
+  }
+
+  prove is_played_out(offer.moves[1..], next, offer.limit)
+  prove every moves: List<Move> {
+    if is_played_out(moves, next, offer.limit) { moves == offer.moves[1..] }
+  } by {
+    plays_out_one_way(moves, offer.moves[1..], next, offer.limit)
+  }
+}
+
+proof fn plays_out_one_way(some_moves: [Move], others: [Move], board: Board, limit: Size) {
+  require is_played_out(some_moves, board, limit) and is_played_out(others, board, limit)
+
+  claim some_moves == others
+  decreases some_moves.size
+
+  if some_moves.size > 0 and others.size > 0 and safe_step(board, limit) is some(step) {
+    plays_out_one_way(some_moves[1..], others[1..], step.next, limit)
+  }
 }
