@@ -1,7 +1,6 @@
 // Types into the built program, PROGRAM, on a terminal of its own, and checks what it draws.
 import exec
 import net
-import settings
 import tasks
 import extra/tui
 
@@ -13,8 +12,8 @@ fn wait_for(terminal: net.Conn, edit screen: tui.Pane, text: Str) {
   }
 }
 
-fn main() {
-  program = settings.program("PROGRAM") else panic("PROGRAM isn't set")
+// Starts the program, closes its help page, plays, and then quits.
+fn with_game<E>(command: exec.Command, play: fn(net.Conn, edit tui.Pane) fails E) {
   options = exec.Start {
     input: :terminal,
     output: :terminal,
@@ -23,12 +22,21 @@ fn main() {
     input_permit: exec.any_input(),
   }
 
-  :started(child) = exec.start(program, options) else panic("it didn't start")
+  :started(child) = exec.start(command, options) else panic("it didn't start")
   terminal = Exec.stream(child, :input) else panic("it has no terminal")
   var screen = tui.Pane.new(80, 24, 0)
   wait_for(terminal, edit screen, "Press Space to dance")
   terminal.add(" ".bytes)
   wait_for(terminal, edit screen, "Choose a junction")
+  play(terminal, edit screen)
+  terminal.add("q".bytes)
+
+  // Read to the end, since it can't end while the terminal's buffer is full.
+  while tasks.limit_waits(10s, () => terminal.next()) is not none {}
+  if not exec.wait_for_end(child) is :exited(0) { panic("it didn't end cleanly") }
+}
+
+fn watch_a_city(terminal: net.Conn, edit screen: tui.Pane) {
   terminal.add(" ".bytes)
   wait_for(terminal, edit screen, "Bramble is ready")
 
@@ -39,9 +47,23 @@ fn main() {
   // This steps through the whole demonstration of a town of the largest size.
   terminal.add("usssd{"l".repeat(200)}".bytes)
   wait_for(terminal, edit screen, "All clear with 5 dancers")
-  terminal.add("q".bytes)
+}
 
-  // Read to the end, since it can't end while the terminal's buffer is full.
-  while tasks.limit_waits(10s, () => terminal.next()) is not none {}
-  if not exec.wait_for_end(child) is :exited(0) { panic("it didn't end cleanly") }
+fn ask_after_a_long_game(terminal: net.Conn, edit screen: tui.Pane) {
+  // Five dancers stand apart in the snow, and one paces, so the hint has to try every board since.
+  terminal.add("l  h  h  h  h {"kj".repeat(500)}1".bytes)
+  wait_for(terminal, edit screen, "Bramble is ready")
+  asked_at = Clock.monotonic()
+  terminal.add("i".bytes)
+  wait_for(terminal, edit screen, "with 1,004 undos for gold")
+  if Clock.monotonic() - asked_at > 1s { panic("the hint took over a second") }
+}
+
+fn main() {
+  program = Env.get("PROGRAM") else panic("PROGRAM isn't set")
+  with_game("{program}", (terminal, edit screen) => watch_a_city(terminal, edit screen))
+  with_game(
+    "{program} --size city --number 3",
+    (terminal, edit screen) => ask_after_a_long_game(terminal, edit screen),
+  )
 }
