@@ -216,6 +216,7 @@ pub fn App.call_dancer(edit self) {
 
   match @focus {
     :leader(dancer) => @focus = :cursor(@game.board.dancers[dancer])
+    // allow(slow-guard): it looks at a few dozen streets, once for each key
     :cursor(here) => @make(:place(here))
   }
 }
@@ -285,6 +286,7 @@ pub fn App.confirm(edit self, now: Duration) {
     @notice = :lost(leak.lost.size)
     @game.insist()
   } else if @hint?.offer is some(offer) {
+    // allow(slow-guard): it looks at a few dozen streets, once for each key
     @make(offer.move())
   } else if @game.board.is_clear() {
     @depart(if @scale is :city { :next_town } else { :next_size })
