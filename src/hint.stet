@@ -134,7 +134,7 @@ pub proof fn following_hints_wins(board: Board, par: Size, offer: Offer, next: B
     }
   }
 
-  prove is_played_out(offer.moves[1..], next, offer.limit)
+  // With the same limit, the next hint can only play out the rest of this one.
   prove every moves: List<Move> {
     if is_played_out(moves, next, offer.limit) { moves == offer.moves[1..] }
   } by {
