@@ -649,6 +649,7 @@ test "the map marks the move that Enter makes and the next street cleared, and h
   number: u32,
   seed: u32,
 ) {
+  set_time_limit(120s)
   var player = Player.new(scale, number), rng = random.new(seed)
   player.session.resize(
     (min_columns + rng.below(2) * rng.below(30), min_rows + rng.below(2) * rng.below(12))
@@ -761,6 +762,7 @@ test "a hint that sees no way offers no move" {
   expect walked.contains("6 of 15 streets clear") and walked.contains("Old Horn is ready")
   stuck = player.press("i")
   expect stuck.contains("sees no way") and stuck.contains("with 9 undos for gold")
+  expect stuck.lines()[..min_rows - 4] == walked.lines()[..min_rows - 4]
   expect not stuck.contains("Enter") and not stuck.contains("…")
   app = copy player.app
   expect player.confirm() == stuck and player.app == app
