@@ -1,7 +1,8 @@
 # Notes
 
 ## Open questions about the spec
-None.
+- Should a run stop at a leak? The ticket for runs doesn't list a leak among the things that end one, but
+  running on would break rule 3. So for now a run stops before that street and shows its leak.
 
 ## Rules that must always hold
 1. A cleared street refreezes exactly when it connects to snow through junctions with no dancer on them.
@@ -13,6 +14,8 @@ None.
 7. If a hint names a ribbon and I keep following the hints, I clear the town, never lose ground, and win
    that ribbon or a better one.
 8. Asking for a hint never changes my board, what I can undo, or my tally.
+9. A run leaves the same board and tally as walking its streets one at a time.
+10. A run never turns a corner, passes another dancer, or moves anyone but the leader.
 
 ## Other rules
 - A dancer who is on the map can't be picked up. The rest of the troupe may be placed at any time, on any
@@ -20,7 +23,7 @@ None.
 - "Few dancers" is measured against the program's own sweep, which starts from one junction and never
   loses ground. Matching or beating that wins the best ribbon.
 - A snowy street that refreezes right behind its dancer isn't lost ground, since it was never held. Such a
-  move is marked beforehand, but needs no confirming.
+  move is marked beforehand if it starts where the leader stands, but needs no confirming and stops no run.
 - A hamlet is meant to take 2 dancers, a village 3, a town 4 and a city 5. If 40 street plans in a row
   miss that, the last is used, with its own sweep and troupe. But a troupe is never more than seven,
   so a plan that takes six dancers is passed over for the next.
@@ -46,3 +49,9 @@ None.
   also puts the cursor away.
 - `i` does nothing in a cleared town, in the demonstration, on the help page or in a window that's too small.
 - A hint comes within a second in a city, even after 1,000 moves.
+- A run goes straight on, at once, to the first junction that has another dancer or no street onward, or until
+  the town is clear. Dancers where it starts don't stop it. Each street is one move, and the message is the last one's.
+- A run also stops before a street that would lose ground, even ground that it has just cleared, and shows that
+  leak. Enter then walks just that street, and Esc leaves the runner where they stopped.
+- The keys for a run do what the plain ones do if the cursor is out or no street goes that way. They do nothing
+  in a cleared town, in the demonstration, on the help page or in a window that's too small.
