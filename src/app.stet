@@ -57,7 +57,7 @@ pub type App {
       and @question is none
   }
   // These rules cover any action that's added later, unless it's listed.
-  claim every method except [steer, make, ask_to_depart, confirm, note_shown] {
+  claim every method except [steer, run, make, ask_to_depart, confirm, note_shown] {
     @game.leak is none and @question is none
   }
   claim every method except [ask_for_hint, confirm, note_shown] { @hint is none }
@@ -69,10 +69,10 @@ pub type App {
   claim every method except [confirm, undo, ask_to_depart, depart] {
     @game.puzzle == old @game.puzzle and keeps_ground(old @game.board, @game.board)
   }
-  claim every method except [steer, call_dancer, make, confirm, undo, ask_to_depart, depart] {
+  claim every method except [steer, run, call_dancer, make, confirm, undo, ask_to_depart, depart] {
     is_untouched(old @game, @game)
   }
-  claim every method except [steer, make, confirm] { @ribbons == old @ribbons }
+  claim every method except [steer, run, make, confirm] { @ribbons == old @ribbons }
 
 // Whether the game is as it was, apart from any leak.
 spec fn is_untouched(before: Game, after: Game) -> Bool {
@@ -169,6 +169,23 @@ pub fn App.steer(edit self, direction: Direction) {
       @make(:walk(dancer, street))
     }
   }
+}
+
+// Steers the same way for as long as the leader can run on. Each street is an ordinary move, so one
+// that would lose ground only brings up its leak, and the run ends there.
+pub fn App.run(edit self, direction: Direction) {
+  @steer(direction)
+  while @can_run_on(direction) { @steer(direction) }
+}
+
+fn App.can_run_on(self, direction: Direction) -> Bool {
+  :leader(dancer) = @focus else return false
+  board = @game.board
+  here = board.dancers[dancer]
+  @game.leak is none
+    and not board.is_clear()
+    and board.dancers.count(place => place == here) == 1
+    and board.street_from(here, direction) is not none
 }
 
 // Gives that dancer the lead, and makes their move or brings up its leak.

@@ -18,11 +18,12 @@ const min_rows = 20
 
 const demo_beat = 600ms
 
-table keys_for(direction: Direction) -> [Key; 2] {
-  :north => [:up, :char('k')]
-  :east  => [:right, :char('l')]
-  :south => [:down, :char('j')]
-  :west  => [:left, :char('h')]
+// Each direction has an arrow, a letter and that letter's capital.
+table keys_for(direction: Direction) -> (Key, Key, Key) {
+  :north => (:up, :char('k'), :char('K'))
+  :east  => (:right, :char('l'), :char('L'))
+  :south => (:down, :char('j'), :char('J'))
+  :west  => (:left, :char('h'), :char('H'))
 }
 
 // This runs again after every key or timer, so change the state only inside a handler, such as
@@ -67,11 +68,20 @@ fn time_glance(edit app: App) {
   }
 }
 
-fn is_steered(direction: Direction) -> Bool { keys_for(direction).any(key => ui.is_pressed(key)) }
+fn is_steered(direction: Direction) -> Bool {
+  (arrow, letter, _) = keys_for(direction)
+  ui.is_pressed(arrow) or ui.is_pressed(letter)
+}
+
+fn is_steered_with_shift(direction: Direction) -> Bool {
+  (arrow, _, capital) = keys_for(direction)
+  ui.is_pressed(arrow, mods: :shift) or ui.is_pressed(capital)
+}
 
 fn handle_game_keys(edit app: App) {
   for direction in Direction.all {
     if is_steered(direction) { app.steer(direction) }
+    if is_steered_with_shift(direction) { app.run(direction) }
   }
 
   for dancer, digit in "1234567".char_list() {
