@@ -13,6 +13,7 @@ const story = """
 
 const keys = [
   ("arrows, hjkl", "move the [cursor], or walk the leading dancer"),
+  ("shift+arrow, HJKL", "run straight to a dancer, a leak or the road's end"),
   ("space", "bring out the cursor, then place a dancer there"),
   ("tab, 1-7", "choose which dancer leads"),
   ("enter, esc", "go ahead with a move that leaks, or back away"),
@@ -39,7 +40,7 @@ pub fn show() {
       ui.label("")
       for (key, action) in keys {
         ui.styled_text([
-          Run { text: "    {key.pad_end(15)}", style: Style { bold: true } },
+          Run { text: "  {key.pad_end(19)}", style: Style { bold: true } },
           Run { text: action },
         ])
       }

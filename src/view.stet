@@ -134,16 +134,17 @@ fn show_game(app: App) {
   message(advice(app), if app.is_asking() { alarm } else { Style {} })
   key_line([
     ("arrows", "move"),
+    ("shift+arrow/HJKL", "run"),
     ("space", "new dancer"),
     ("tab/1-7", "switch dancer"),
-    ("u", "undo"),
-    ("i", "hint"),
   ])
   key_line([
+    ("u", "undo"),
+    ("i", "hint"),
     ("d", "demo"),
     ("r", "restart"),
     ("n", "next town"),
-    ("s", "town size"),
+    ("s", "size"),
     ("?", "help"),
     ("q", "quit"),
   ])
@@ -217,7 +218,7 @@ fn message(text: Str, style: Style) {
 }
 
 fn key_line(keys: [(Str, Str)]) {
-  ui.row(gap: 3, padding: (1, 0), () => {
+  ui.row(gap: 2, padding: (1, 0), () => {
     for (key, action) in keys {
       ui.styled_text(
         [

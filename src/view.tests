@@ -961,3 +961,12 @@ test "a run leaves the same game and screen as walking its streets" (
     expect runner.app == walker.app
   }
 }
+
+test "the keys for a run are listed at the foot of the screen and on the help page" {
+  var player = Player.new(:city)
+  player.session.resize((min_columns, min_rows))
+  (screen, page) = (player.press(" "), player.press("?"))
+  expect screen.contains("shift+arrow/HJKL run") and screen.contains("switch dancer")
+  expect page.contains("shift+arrow, HJKL  run") and page.contains("Press Space to dance")
+  expect screen.contains("q quit") and not screen.contains("…") and not page.contains("…")
+}
