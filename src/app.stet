@@ -1,6 +1,6 @@
 // The state of the interface, and what the player can do to it. This module knows nothing about the
 // screen.
-import ./board { Move, keeps_ground }
+import ./board { Board, Move, is_ahead, keeps_ground }
 import ./demo { Demo }
 import ./game { Game, Ribbon }
 import ./generate { Scale }
@@ -149,6 +149,7 @@ pub fn App.steer(edit self, direction: Direction) {
   claim if board.is_clear() { @ribbons == old @ribbons } else { keeps_tally(old self, self) }
   claim (@scale, @number) == (old @scale, old @number)
   claim @question is none
+  claim if old @focus is :leader(_) { @focus == old @focus }
 
   @dismiss()
   if @game.board.is_clear() { return }
@@ -174,18 +175,121 @@ pub fn App.steer(edit self, direction: Direction) {
 // Steers the same way for as long as the leader can run on. Each street is an ordinary move, so one
 // that would lose ground only brings up its leak, and the run ends there.
 pub fn App.run(edit self, direction: Direction) {
-  @steer(direction)
-  while @can_run_on(direction) { @steer(direction) }
+  spec board = old @game.board
+  claim if not board.is_clear() and old @focus is :leader(dancer) {
+    has_run(dancer, direction, old @game, @game)
+      and had_to_stop(dancer, direction, old @game, @game)
+      and @focus == :leader(dancer)
+  } else {
+    is_untouched(old @game, @game) and @game.leak is none
+  }
+
+  // Nobody else moves, and the runner never leaves their line.
+  claim if old @focus is :leader(dancer) { only_advances(dancer, direction, board, @game.board) }
+
+  claim if board.is_clear() { @ribbons == old @ribbons } else { keeps_tally(old self, self) }
+  claim (@scale, @number) == (old @scale, old @number)
+  claim @question is none
+
+  loop {
+    // Only a leader in an unfinished town goes round again, and only from a junction of their own.
+    invariant if not board.is_clear() and old @focus is :leader(dancer) {
+      has_run(dancer, direction, old @game, @game)
+        and @focus == :leader(dancer)
+        and not @game.board.is_clear()
+        and (@game.past.size == (old @game.past).size or not has_company(dancer, @game.board))
+    } else {
+      identical(self, old self)
+    }
+
+    invariant if old @focus is :leader(dancer) {
+      only_advances(dancer, direction, board, @game.board)
+    }
+
+    invariant identical(@ribbons, old @ribbons)
+
+    spec so_far = @game
+    @steer(direction)
+    prove if not board.is_clear() and old @focus is :leader(dancer) {
+      has_run(dancer, direction, old @game, @game)
+    } by {
+      if old @focus is :leader(dancer) { run_grows(dancer, direction, old @game, so_far, @game) }
+    }
+
+    if not @can_run_on(direction) { return }
+  }
 }
 
 fn App.can_run_on(self, direction: Direction) -> Bool {
   :leader(dancer) = @focus else return false
   board = @game.board
-  here = board.dancers[dancer]
   @game.leak is none
     and not board.is_clear()
-    and board.dancers.count(place => place == here) == 1
-    and board.street_from(here, direction) is not none
+    and board.is_alone(dancer)
+    and board.street_from(board.dancers[dancer], direction) is not none
+}
+
+// The board after that many of the game's moves.
+spec fn board_at(game: Game, moves: Int) -> Board {
+  if 0 <= moves < game.past.size { game.past[moves].value } else { game.board }
+}
+
+spec fn has_company(dancer: Size, board: Board) -> Bool {
+  any other, place in board.dancers { other != dancer and board.dancers.get(dancer) == place }
+}
+
+spec fn street_ahead(dancer: Size, direction: Direction, board: Board) -> Size? {
+  board.street_from(try board.dancers.get(dancer), direction)
+}
+
+// Whether the dancer walked the street that goes that way, just as steering would have them do.
+spec fn is_stride(dancer: Size, direction: Direction, before: Board, after: Board) -> Bool {
+  street = street_ahead(dancer, direction, before) else return false
+  not before.is_clear()
+    and before.allows(:walk(dancer, street))
+    and after == before.after(:walk(dancer, street))
+    and keeps_ground(before, after)
+}
+
+// Whether the game has gone on by nothing but such walks, each of which can be undone, and only the
+// first of which may leave another dancer's junction.
+spec fn has_run(dancer: Size, direction: Direction, before: Game, after: Game) -> Bool {
+  start = before.past.size
+  start <= after.past.size
+    and every i in 0..=start { board_at(after, i) == board_at(before, i) }
+    and every i in start..after.past.size {
+      is_stride(dancer, direction, board_at(after, i), board_at(after, i + 1))
+        and (i == start or not has_company(dancer, board_at(after, i)))
+    }
+}
+
+// Whether there was no street to go on by, the town is clear, the runner has come to another
+// dancer, or else the next street's leak is up.
+spec fn had_to_stop(dancer: Size, direction: Direction, before: Game, after: Game) -> Bool {
+  street = street_ahead(dancer, direction, after.board) else return after.leak is none
+  has_met = after.past.size > before.past.size and has_company(dancer, after.board)
+  if after.board.is_clear() or has_met { return after.leak is none }
+  after.leak?.move == :walk(dancer, street)
+}
+
+spec fn only_advances(dancer: Size, direction: Direction, before: Board, after: Board) -> Bool {
+  after.dancers.size == before.dancers.size and every other, place in before.dancers {
+    after.dancers[other] == place
+      or (other == dancer and is_ahead(after.dancers[other], place, direction))
+  }
+}
+
+proof fn run_grows(dancer: Size, direction: Direction, start: Game, so_far: Game, next: Game) {
+  require has_run(dancer, direction, start, so_far) and not so_far.board.is_clear()
+  require so_far.past.size == start.past.size or not has_company(dancer, so_far.board)
+  require keeps_ground(so_far.board, next.board)
+  require is_untouched(so_far, next)
+    or (street_ahead(dancer, direction, so_far.board) is some(street)
+      and has_made(:walk(dancer, street), so_far, next))
+
+  claim has_run(dancer, direction, start, next)
+
+  prove every i in 0..=so_far.past.size { board_at(next, i) == board_at(so_far, i) }
 }
 
 // Gives that dancer the lead, and makes their move or brings up its leak.

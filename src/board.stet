@@ -41,13 +41,21 @@ pub fn Board.has_snow_at(self, junction: Junction) -> Bool {
   false
 }
 
+pub fn Board.is_alone(self, dancer: Size) -> Bool {
+  require dancer < @dancers.size
+
+  claim result == every other, place in @dancers { other == dancer or place != @dancers[dancer] }
+
+  @dancers.count(place => place == @dancers[dancer]) == 1
+}
+
 // Whether the street has one end at `start`, and its other end straight ahead.
 spec fn leaves(street: Street, start: Junction, direction: Direction) -> Bool {
   (street.from == start and is_ahead(street.to, start, direction))
     or (street.to == start and is_ahead(street.from, start, direction))
 }
 
-spec fn is_ahead(end: Junction, start: Junction, direction: Direction) -> Bool {
+pub spec fn is_ahead(end: Junction, start: Junction, direction: Direction) -> Bool {
   match direction {
     :north => end.x == start.x and end.y < start.y
     :east => end.y == start.y and end.x > start.x
