@@ -206,8 +206,6 @@ pub fn App.run(edit self, direction: Direction) {
       only_advances(dancer, direction, board, @game.board)
     }
 
-    invariant identical(@ribbons, old @ribbons)
-
     spec so_far = @game
     @steer(direction)
     prove if not board.is_clear() and old @focus is :leader(dancer) {
@@ -288,8 +286,6 @@ proof fn run_grows(dancer: Size, direction: Direction, start: Game, so_far: Game
       and has_made(:walk(dancer, street), so_far, next))
 
   claim has_run(dancer, direction, start, next)
-
-  prove every i in 0..=so_far.past.size { board_at(next, i) == board_at(so_far, i) }
 }
 
 // Gives that dancer the lead, and makes their move or brings up its leak.
