@@ -59,11 +59,25 @@ fn ask_after_a_long_game(terminal: net.Conn, edit screen: tui.Pane) {
   if Clock.monotonic() - asked_at > 1s { panic("the hint took over a second") }
 }
 
+fn run_across_a_city(terminal: net.Conn, edit screen: tui.Pane) {
+  // Bramble runs the longest road 1,000 times, by L and by Shift and Left, and ends at its left.
+  terminal.add(" H{"L\x1b[1;2D".repeat(500)}H".bytes)
+  wait_for(terminal, edit screen, "No street goes that way")
+
+  // Tusk joins there, and Shift and Right takes them as far as the first leak.
+  terminal.add("  \x1b[1;2C".bytes)
+  wait_for(terminal, edit screen, "snow takes back 1 street")
+}
+
 fn main() {
   program = Env.get("PROGRAM") else panic("PROGRAM isn't set")
   with_game("{program}", (terminal, edit screen) => watch_a_city(terminal, edit screen))
   with_game(
     "{program} --size city --number 3",
     (terminal, edit screen) => ask_after_a_long_game(terminal, edit screen),
+  )
+  with_game(
+    "{program} --size city --number 3",
+    (terminal, edit screen) => run_across_a_city(terminal, edit screen),
   )
 }
