@@ -34,3 +34,39 @@ README.md or NOTES.md names each of these. I tried them, and they could hurt a p
   with `L` held down. No ground was lost.
 - Windows from 0 by 0 to 500 by 200, other terminals' arrow keys, unknown keys, NO_COLOR, the town after
   4294967295, bad options, and no terminal.
+
+## 2027-01-07, of 362b029
+**One small bug found.** This review looked where the one above didn't, and its keys start in the same way.
+
+### Bug
+1. **Backspace doesn't undo on a terminal whose Backspace sends Ctrl-H.**
+   - Input: in hamlet 1, with `TERM=vt100` and `stty erase ^H`, press `k` Space `l` `j`, which clears 2 streets.
+     Then press Backspace, which there is the byte 0x08. Ctrl-H shows the same on other terminals.
+   - Right answer: the last move is undone, leaving "1 of 9 streets clear". README.md says that "`u` or Backspace"
+     undoes a move, and leaves out no terminal.
+   - What it did: nothing. The screen didn't change, and still said "2 of 9 streets clear".
+   - Nothing is lost. `u` works there, and so does 0x7f, which most terminals send for Backspace.
+
+### For the owner to decide
+The four points above are still open. One more is harmless, but a player could notice it:
+
+1. **`n` can give the same streets again under a new name.** Hamlets 226 and 227 have the same map. Among the
+   numbers up to 10,000, that happens for 17 hamlets and one village, 1783.
+
+### What I tried
+- Every town that the game can start in by chance: numbers 0 to 10,000 of each size. All took the dancers meant
+  for their size, none panicked, and the slowest was made in 3 ms.
+- Whether gold asks for the fewest dancers, which the tests check only on tiny towns. A separate search, which may
+  start anywhere and in several places at once but never gives ground back, beat the sweep in none of those 40,004
+  towns. It did find the smaller troupe in a town that I built to need several starts.
+- The ticket's six cases in tmux at 76 by 20, with its own arrows, Shift-arrows and Backspace. All were right.
+- Ctrl-Z before a leak or a question was drawn, then `fg` and an Enter at once or up to 60 ms later. The Enter was
+  dropped each time. Also `bg`, a suspended demonstration, and SIGSTOP just as a leak came up.
+- SIGTERM, SIGHUP, SIGINT, SIGQUIT and Ctrl-C, during a leak and the demonstration: the terminal was put back.
+  Closing the terminal ended the program, even with SIGHUP ignored. Piped input or output was refused.
+- At a leak: Esc bunched with other keys, a Shift-arrow split by up to 0.5 s, unfinished escape sequences, terminal
+  replies, a mouse report and invalid UTF-8. None lost ground. Also `TERM` of dumb, linux or empty, and `LANG=C`.
+- The tally, after winning a town twice, undoing a win, bettering it, winning it worse, and going round the sizes
+  and back. It kept the best ribbon, once. Enter held down on a ribbon went on by just one town.
+- 25,000 moves in one city: under 1 ms a key, and 45 MB. Crowds on neighbouring junctions in the smallest window,
+  with the cursor and a hint, hid no street. The demonstration waited while the window was too small.
