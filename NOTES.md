@@ -1,9 +1,5 @@
 # Notes
 
-## Open questions about the spec
-- Should a run stop at a leak? The ticket for runs doesn't list a leak among the things that end one, but
-  running on would break rule 3. So for now a run stops before that street and shows its leak.
-
 ## Rules that must always hold
 1. A cleared street refreezes exactly when it connects to snow through junctions with no dancer on them.
 2. One dancer moves at a time, along one street, and a street is cleared only by being walked.
