@@ -233,6 +233,14 @@ test "undoing a placement brings back the cursor" {
   expect player.press(" lu\x7f") == before
 }
 
+test "Backspace undoes, whichever byte it sends, and doesn't step the demonstration" {
+  key = each("u", "\x7f", "\x08")
+  var player = Player.new()
+  expect player.press("{to_the_fork}{key}").contains("1 of 9 streets clear")
+  paused = player.press("dll")
+  expect paused.contains("paused") and player.press(key) == paused
+}
+
 test "the screen says why a key did nothing useful" {
   var player = Player.new()
   expect player.press(" k").contains("No street goes that way")
