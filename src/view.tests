@@ -241,6 +241,28 @@ test "Backspace undoes, whichever byte it sends, and doesn't step the demonstrat
   expect paused.contains("paused") and player.press(key) == paused
 }
 
+// Each letter, and all that terminals send for the key that README.md gives beside it.
+const spellings: List<(Text, List<Text>)> = [
+  ("u", ["\x7f", "\x08"]),
+  ("h", ["\x1b[D", "\x1bOD"]),
+  ("j", ["\x1b[B", "\x1bOB"]),
+  ("k", ["\x1b[A", "\x1bOA"]),
+  ("l", ["\x1b[C", "\x1bOC"]),
+]
+
+test "on any screen and any terminal, Backspace and the arrows do just what their letters do" (
+  seed: u32,
+) {
+  var by_letter = Player.new(), by_key = Player.new(), rng = random.new(seed)
+  for _ in 0..20 {
+    other = ["", " ", " ", "\t", "\x1b", "i", "r", "d", "?"][rng.below(9)]
+    (letter, codes) = spellings[rng.below(spellings.size)]
+    code = codes[rng.below(codes.size)]
+    expect by_key.press(other) == by_letter.press(other)
+    expect by_key.press(code) == by_letter.press(letter) and by_key.app == by_letter.app
+  }
+}
+
 test "the screen says why a key did nothing useful" {
   var player = Player.new()
   expect player.press(" k").contains("No street goes that way")
