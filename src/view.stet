@@ -78,6 +78,11 @@ fn is_steered_with_shift(direction: Direction) -> Bool {
   ui.is_pressed(arrow, mods: :shift) or ui.is_pressed(capital)
 }
 
+// Some terminals send Ctrl-H for it.
+fn is_backspace_pressed() -> Bool {
+  ui.is_pressed(:backspace) or ui.is_pressed(:char('h'), mods: :ctrl)
+}
+
 fn handle_game_keys(edit app: App) {
   for direction in Direction.all {
     if is_steered(direction) { app.steer(direction) }
@@ -93,7 +98,7 @@ fn handle_game_keys(edit app: App) {
   if ui.is_pressed(:char('i')) { app.ask_for_hint() }
   if ui.is_pressed(:enter) { app.confirm(ui.elapsed()) }
   if ui.is_pressed(:escape) { app.cancel() }
-  if ui.is_pressed(:char('u')) or ui.is_pressed(:backspace) { app.undo() }
+  if ui.is_pressed(:char('u')) or is_backspace_pressed() { app.undo() }
   if ui.is_pressed(:char('d')) { app.start_demo() }
   if ui.is_pressed(:char('?')) { app.open_help() }
   if ui.is_pressed(:char('r')) { app.ask_to_depart(:restart) }

@@ -105,7 +105,7 @@ test "no key but Enter goes ahead with a leak, however long it's been up" {
   _ = player.press("{to_the_fork}l")
   player.wait(1m)
   for event in player.session.active_events() {
-    if event is :key(:enter | :backspace | :char('u'), _) { continue }
+    if event is :key(:enter | :backspace | :char('u'), _) | :key(:char('h'), :ctrl) { continue }
     var trial = Player.new()
     _ = trial.press("{to_the_fork}l")
     trial.wait(1m)
