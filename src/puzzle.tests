@@ -25,7 +25,7 @@ test "a number always gives the same town, and the next gives another" {
 }
 
 // Players tell each other a town's number, so the towns have to be the same in every version. If
-// one of the next two tests fails, the generator has changed what the numbers mean.
+// one of the next three tests fails, the generator has changed what the numbers mean.
 fn portrait(scale: Scale, number: u32) -> Text {
   puzzle = Puzzle.numbered(scale, number)
   "{puzzle.name}, par {puzzle.par} of {puzzle.troupe}\n{drawing_of(puzzle.streets)}"
@@ -51,6 +51,17 @@ test "the first hamlet and the first city are as they've always been" {
     + +-+-+-+-+
     | | | | |
     +-+-+-+-+-+
+    """
+}
+
+test "so is a hamlet that has the same map as the one before" {
+  expect portrait(:hamlet, 227) == """
+    Bellstow, par 2 of 4
+      +-+-+
+        | |
+        +-+
+        |
+    +-+-+-+
     """
 }
 

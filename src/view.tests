@@ -361,6 +361,23 @@ test "a restart keeps the town, and n and s each change only the number or the s
   expect player.press(key).contains(arrival)
 }
 
+test "n passes over a town whose map looks the same, though its number still gives it" {
+  (scale, from, to) = each(
+    (Scale.hamlet, 1, 2),
+    (Scale.hamlet, 226, 228),
+    (Scale.hamlet, 2813, 2815),
+    (Scale.hamlet, 4061, 4063),
+    (Scale.hamlet, 4705, 4707),
+    (Scale.hamlet, 5752, 5754),
+    (Scale.village, 1783, 1785),
+  )
+  var player = Player.new(scale, u32(from))
+  expect player.press(each("n", " n")).contains("{scale} no. ")
+  expect player.confirm().contains("{scale} no. {to}\n")
+  var passed_over = Player.new(scale, u32(to - 1))
+  expect passed_over.press("").contains("{scale} no. {to - 1}\n")
+}
+
 test "sizes and numbers go round" {
   var player = Player.new(:city, u32.max_value())
   expect player.press("ns").contains("hamlet no. 0")
