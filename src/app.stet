@@ -6,7 +6,7 @@ import ./game { Game, Ribbon }
 import ./generate { Scale }
 import ./hint { Hint, best_offer }
 import ./puzzle { Puzzle, max_troupe }
-import ./town { Direction, Junction, junctions }
+import ./town { Direction, Junction, junctions, look_alike }
 
 // What the arrow keys move: a cursor that chooses where the next dancer starts, or a dancer.
 pub type Focus = cursor(Junction) | leader(Size)
@@ -73,6 +73,18 @@ pub type App {
     is_untouched(old @game, @game)
   }
   claim every method except [steer, run, make, confirm] { @ribbons == old @ribbons }
+  // Another number never brings the map that's just been left, and no fresh map is passed over.
+  claim every method {
+    @number == old @number or (@scale == old @scale and is_next_town(@scale, old @number, @number))
+  }
+
+// Whether `to` is the first number after `from`, going round, whose map doesn't look the same.
+spec fn is_next_town(scale: Scale, from: u32, to: u32) -> Bool {
+  left = Puzzle.numbered(scale, from).streets
+  not look_alike(Puzzle.numbered(scale, to).streets, left) and every passed: u32 {
+    if 0 < passed -% from < to -% from { look_alike(Puzzle.numbered(scale, passed).streets, left) }
+  }
+}
 
 // Whether the game is as it was, apart from any leak.
 spec fn is_untouched(before: Game, after: Game) -> Bool {

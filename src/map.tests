@@ -1,7 +1,9 @@
+import random
 import ./board { Move }
 import ./generate { Scale }
 import ./puzzle { Puzzle }
 import ./sketch { at, fork, ring, streets_of }
+import ./town { look_alike }
 
 fn picture(moves: [Move], marks: Marks) -> Text {
   var board = Board.new(streets_of(fork), 4), frame = Frame.new((23, 3))
@@ -88,4 +90,40 @@ test "a block comes to life when the snow has left all of its corners" {
 
 test "the largest troupe has a costume each" (number: u32) {
   expect Puzzle.numbered(Scale.city, number).troupe <= costumes.size
+}
+
+// The cells that the snowy streets take up.
+fn streets_drawn(streets: [Street]) -> List<(Int, Int)> {
+  var frame = Frame.new((52, 14))
+  draw(edit frame, Board.new(streets, 1), Marks {})
+  var cells = List<(Int, Int)>()
+  for row, line in frame.text().lines() {
+    for column, sign in line.char_list() {
+      if sign == '░' { cells.push((column, row)) }
+    }
+  }
+
+  cells
+}
+
+test "two maps count as alike exactly when their streets are drawn in the same places" (
+  scale: Scale,
+  number: u32,
+  seed: u32,
+) {
+  var rng = random.new(seed)
+  streets = copy Puzzle.numbered(scale, number).streets
+
+  // The other is built in another order and another place, and may be mirrored or lack a street.
+  (dx, dy, change) = (rng.between(-2, 2), rng.between(-2, 2), rng.below(4))
+  var other = streets.map(street => {
+    (from, to) = (street.from, street.to)
+    (left, right) = if change == 0 { (-to.x, -from.x) } else { (from.x, to.x) }
+    Street { from: at(left + dx, from.y + dy), to: at(right + dx, to.y + dy) }
+  })
+
+  rng.shuffle(edit other)
+  if change == 1 { _ = other.pop() }
+  expect look_alike(streets, other) == (streets_drawn(streets) == streets_drawn(other))
+  if change > 1 { expect look_alike(streets, other) }
 }

@@ -31,6 +31,20 @@ pub fn junctions(streets: [Street]) -> List<Junction> {
   found
 }
 
+// Whether the two maps are drawn with the same streets. A map is centered on the screen, so it
+// doesn't matter where on the grid it lies. Each street has to run east or south.
+pub fn look_alike(one: [Street], other: [Street]) -> Bool { outline(one) == outline(other) }
+
+// The streets as they'd be with the map moved to the grid's top left corner.
+fn outline(streets: [Street]) -> Set<Street> {
+  left = streets.map(street => street.from.x).min() else return Set()
+  top = streets.map(street => street.from.y).min() else return Set()
+  Set.of(streets.map(street => Street {
+    from: Junction { x: street.from.x - left, y: street.from.y - top },
+    to: Junction { x: street.to.x - left, y: street.to.y - top },
+  }))
+}
+
 pub table Direction | dx: Int | dy: Int {
   north             | 0       | -1
   east              | 1       | 0
