@@ -25,6 +25,8 @@
   so a plan that takes six dancers is passed over for the next.
 - A size and a number always give the same town. The number after 4294967295 is 0, and `s` goes from
   a city back to a hamlet.
+- The next town, by `n` or by Enter in a cleared city, passes over each number whose map looks the same as the
+  one being left. That means the same streets, wherever they lie on the grid, and whatever the name or scenery.
 - Once a town is clear its dancers stop, and Enter goes on to the next size, or from a city to the next city.
 - `r`, `n` and `s` ask before they throw away an unfinished game. `q` doesn't.
 - Only Enter confirms a leak, so a key that's held down can't. Any other action withdraws it, as `i` does.

@@ -448,11 +448,19 @@ pub fn App.ask_to_depart(edit self, departure: Departure) {
 fn App.depart(edit self, departure: Departure) {
   (scale, number) = match departure {
     :restart => (@scale, @number)
-    :next_town => (@scale, @number +% 1)
+    :next_town => (@scale, @next_number())
     :next_size => (Scale.all[(Int(@scale) + 1) % Scale.all.size], @number)
   }
 
   self = App { ..App.new(scale, number), ribbons: @ribbons }
+}
+
+fn App.next_number(self) -> u32 {
+  claim is_next_town(@scale, @number, result)
+
+  var next = @number +% 1
+  while look_alike(Puzzle.numbered(@scale, next).streets, @game.puzzle.streets) { next +%= 1 }
+  next
 }
 
 // Backs away from a leak or a question, or puts the cursor away.
