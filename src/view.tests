@@ -355,6 +355,57 @@ test "leaving an unfinished game has to be confirmed" {
   expect player.confirm().contains(arrival) and player.app.game.past.is_empty()
 }
 
+const quit_question = "Nothing is saved"
+
+test "q quits at once if there's nothing to lose, or if the window is too small" {
+  (keys, window) = each(
+    ("", (80, 24)),
+    ("?", (80, 24)),
+    ("d", (80, 24)),
+    (" u", (80, 24)),
+    (to_the_fork, (40, 10)),
+    ("{to_the_fork}{from_the_fork}", (40, 10)),
+  )
+  var player = Player.new()
+  _ = player.press(keys)
+  player.session.resize(window)
+  _ = player.press("q")
+  expect player.session.has_quit()
+}
+
+test "q asks before it ends an unfinished game, and only a later Enter quits" {
+  var player = Player.new()
+  player.session.resize((min_columns, min_rows))
+  before = player.press(" ")
+  question = player.press("{each("", "d", "?")}q")
+  expect question.contains(quit_question) and question.contains(`\{1}/`)
+  expect not question.contains("…") and not question.contains("DEMONSTRATION")
+  player.wait(1s)
+  expect player.press("q") == question
+  player.wait(1s)
+  expect player.press("\x1b") == before and player.confirm() == before
+  expect player.press("q\r") == question and not player.session.has_quit()
+  player.wait(200ms)
+  _ = player.press("\r")
+  expect player.session.has_quit()
+}
+
+test "q asks in place of the congratulations, and goes on asking while there's a ribbon" {
+  var player = Player.new()
+  won = player.follow_hints("gold")
+  player.wait(1s)
+  question = player.press("q\r")
+  expect question.contains(quit_question) and not question.contains("Spring has come")
+  expect question.contains("hamlet no. 1")
+
+  // The time that the question was up for doesn't count toward the congratulations'.
+  player.wait(1s)
+  expect player.press("\x1b\r") == won
+  player.wait(200ms)
+  expect player.press("\r").contains("village no. 1  1 gold")
+  expect player.press("q").contains(quit_question) and not player.session.has_quit()
+}
+
 test "a restart keeps the town, and n and s each change only the number or the size" {
   (key, arrival) = each(("r", "village no. 7"), ("n", "village no. 8"), ("s", "town no. 7"))
   var player = Player.new(:village, 7)
