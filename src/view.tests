@@ -406,6 +406,41 @@ test "q asks in place of the congratulations, and goes on asking while there's a
   expect player.press("q").contains(quit_question) and not player.session.has_quit()
 }
 
+test "whatever is typed, it only quits with nothing to lose, or once its question has been seen" (
+  seed: u32,
+) {
+  var player = Player.new(), rng = random.new(seed)
+  _ = player.press(["", to_the_fork, "{to_the_fork}{from_the_fork}"][rng.below(3)])
+  var has_seen_question = false
+  for _ in 0..40 {
+    game = player.app.game
+    has_stake = not player.app.ribbons.is_empty() or not game.past.is_empty()
+    events = player.session.active_events()
+    event: tui.Event = match rng.below(4) {
+      0 => :key(:char('q'), :plain)
+      1 => :key(:enter, :plain)
+      else => events[rng.below(events.size)]
+    }
+
+    player.session.send_event(event)
+    screen = player.press("")
+    should_quit = match event {
+      :key(:char('q'), _) => not has_stake
+      :key(:enter, _) => has_seen_question
+      else => false
+    }
+
+    expect player.session.has_quit() == should_quit
+    if should_quit { return }
+    is_asked = screen.contains(quit_question)
+    if event is :key(:char('q'), _) { expect is_asked }
+
+    // The next key comes either at once or after a good look.
+    has_seen_question = is_asked and rng.below(2) == 0
+    if has_seen_question or not is_asked { player.wait(200ms) }
+  }
+}
+
 test "a restart keeps the town, and n and s each change only the number or the size" {
   (key, arrival) = each(("r", "village no. 7"), ("n", "village no. 8"), ("s", "town no. 7"))
   var player = Player.new(:village, 7)
