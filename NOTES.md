@@ -12,6 +12,7 @@
 8. Asking for a hint never changes my board, what I can undo, or my tally.
 9. A run leaves the same board and tally as walking its streets one at a time.
 10. A run never turns a corner, passes another dancer, or moves anyone but the leader.
+11. While the window is large enough, `q` never throws away an unfinished game or a ribbon without asking.
 
 ## Other rules
 - A dancer who is on the map can't be picked up. The rest of the troupe may be placed at any time, on any
@@ -28,11 +29,14 @@
 - The next town, by `n` or by Enter in a cleared city, passes over each number whose map looks the same as the
   one being left. That means the same streets, wherever they lie on the grid, and whatever the name or scenery.
 - Once a town is clear its dancers stop, and Enter goes on to the next size, or from a city to the next city.
-- `r`, `n` and `s` ask before they throw away an unfinished game. `q` doesn't.
+- `r`, `n`, `s` and `q` ask before they throw away an unfinished game with a move made. `q` also asks if the tally
+  has a ribbon, and says that nothing is saved. Only Enter goes ahead, and any other action withdraws the question.
+- From the help page or the demonstration, `q` returns to the game to ask. In a cleared town its question takes the
+  place of the congratulations. In a window that's too small it quits at once, and Ctrl-C does so everywhere.
 - Only Enter confirms a leak, so a key that's held down can't. Any other action withdraws it, as `i` does.
 - A leak, a question or a ribbon counts as shown once it has been drawn and then stayed up for a tenth of a
   second. An earlier Enter is dropped, so keys that are pasted or arrive together can't answer it or skip it.
-  A window that's too small starts that time over, and for a ribbon so do the help page and the demonstration.
+  A window that's too small starts that time over, and for a ribbon so do the help page, the demonstration and a question.
 - Undo, hints and the demonstration cost no ribbon, and have no limit. The tally counts each town's best
   ribbon once, until the program ends.
 - A window that's too small shows a message, and takes no moves until it's enlarged.

@@ -15,7 +15,7 @@ pub type Focus = cursor(Junction) | leader(Size)
 pub type Notice = no_street | nobody_left | snow_followed | lost(streets: Size)
 
 // A way to leave the game that's being played.
-pub type Departure = restart | next_town | next_size
+pub type Departure = restart | next_town | next_size | quit
 
 // How long a leak, a question or a ribbon has to be on the screen before Enter answers it. Nobody
 // can react any sooner than this.
@@ -27,7 +27,8 @@ pub type App {
   pub readonly game: Game,
   pub readonly focus: Focus,
   pub readonly notice: Notice? = none,
-  // A departure that would throw away an unfinished game, and is waiting to be confirmed.
+  // A departure that would throw away an unfinished game or the tally, and is waiting to be
+  // confirmed.
   pub readonly question: Departure? = none,
   pub readonly hint: Hint? = none,
   // Since when the leak, the question or the ribbon has been on the screen, or none if it's yet to
@@ -38,6 +39,7 @@ pub type App {
   // While there's a demonstration, it's shown in place of the game.
   pub demo: Demo? = none,
   pub is_reading_help: Bool = false,
+  pub readonly has_quit: Bool = false,
 }
   claim @game.puzzle == Puzzle.numbered(@scale, @number) and @game.puzzle.troupe <= max_troupe
   // The leader is on the map, and the cursor is only out while there's somebody to place.
@@ -61,10 +63,14 @@ pub type App {
     @game.leak is none and @question is none
   }
   claim every method except [ask_for_hint, confirm, note_shown] { @hint is none }
-  // Only a ribbon that stays on the screen keeps its time.
+  // Only a ribbon that stays on the screen, with no question over it, keeps its time.
   claim every method except [confirm, note_shown] {
     @shown_at is none
-      or (@shown_at == old @shown_at and @game.board.is_clear() and is_untouched(old @game, @game))
+      or (@shown_at == old @shown_at
+        and @game.board.is_clear()
+        and is_untouched(old @game, @game)
+        and old @question is none
+        and @question is none)
   }
   claim every method except [confirm, undo, ask_to_depart, depart] {
     @game.puzzle == old @game.puzzle and keeps_ground(old @game.board, @game.board)
@@ -73,6 +79,7 @@ pub type App {
     is_untouched(old @game, @game)
   }
   claim every method except [steer, run, make, confirm] { @ribbons == old @ribbons }
+  claim every method except [confirm, ask_to_depart, depart] { @has_quit == old @has_quit }
   // Another number never brings the map that's just been left, and no fresh map is passed over.
   claim every method {
     @number == old @number or (@scale == old @scale and is_next_town(@scale, old @number, @number))
@@ -87,7 +94,7 @@ spec fn is_next_town(scale: Scale, from: u32, to: u32) -> Bool {
 }
 
 // Whether the game is as it was, apart from any leak.
-spec fn is_untouched(before: Game, after: Game) -> Bool {
+pub spec fn is_untouched(before: Game, after: Game) -> Bool {
   after.puzzle == before.puzzle and after.board == before.board and after.past == before.past
 }
 
@@ -113,20 +120,20 @@ spec fn keeps_tally(before: App, after: App) -> Bool {
 
 pub fn App.new(scale: Scale, number: u32) -> App {
   claim result.scale == scale and result.number == number
-  claim result.game.past.is_empty() and result.ribbons.is_empty()
+  claim result.game.past.is_empty() and result.ribbons.is_empty() and not result.has_quit
 
   puzzle = Puzzle.numbered(scale, number)
   App { scale, number, game: Game.new(puzzle), focus: :cursor(puzzle.streets[0].from) }
 }
 
 // Every action but `confirm` begins here, so a leak, a notice, a question or a hint only lasts
-// until the next one. A ribbon stays up, and so its time runs on.
+// until the next one. A ribbon stays up, and so its time runs on, unless a question had its place.
 fn App.dismiss(edit self) {
+  if not @game.board.is_clear() or @question is not none { @shown_at = none }
   @game.back_away()
   @notice = none
   @question = none
   @hint = none
-  if not @game.board.is_clear() { @shown_at = none }
 }
 
 // Records since when the leak, the question or the ribbon has been on the screen, or that it's out
@@ -400,6 +407,9 @@ pub fn App.confirm(edit self, now: Duration) {
     @ribbons == old @ribbons
   }
 
+  // Enter only quits in answer to that very question.
+  claim if not old @has_quit { @has_quit == (old @question == :quit and has_looked) }
+
   // A stray Enter does no harm.
   claim if not (old self).is_asking()
       and not (old @game.board).is_clear()
@@ -429,18 +439,23 @@ pub fn App.is_asking(self) -> Bool { @game.leak is not none or @question is not 
 pub fn App.needs_a_glance(self) -> Bool { @is_asking() or @game.board.is_clear() }
 
 pub fn App.ask_to_depart(edit self, departure: Departure) {
-  // An unfinished game is never thrown away unasked.
-  claim if not (old @game.past).is_empty() and not (old @game.board).is_clear() {
-    is_untouched(old @game, @game) and @question == departure
+  // An unfinished game is never thrown away unasked, and nor is the tally.
+  claim if (not (old @game.past).is_empty() and not (old @game.board).is_clear())
+      or (departure is :quit and not (old @ribbons).is_empty()) {
+    is_untouched(old @game, @game) and @question == departure and @has_quit == old @has_quit
   } else {
-    not @is_asking()
+    not @is_asking() and @has_quit == (departure is :quit)
   }
 
+  claim if departure is :quit { is_untouched(old @game, @game) and @game.leak is none }
+
   @dismiss()
-  if @game.past.is_empty() or @game.board.is_clear() {
-    @depart(departure)
-  } else {
+  is_under_way = not @game.past.is_empty() and not @game.board.is_clear()
+  if is_under_way or (departure is :quit and not @ribbons.is_empty()) {
     @question = departure
+    @shown_at = none
+  } else {
+    @depart(departure)
   }
 }
 
@@ -450,6 +465,11 @@ fn App.depart(edit self, departure: Departure) {
     :restart => (@scale, @number)
     :next_town => (@scale, @next_number())
     :next_size => (Scale.all[(Int(@scale) + 1) % Scale.all.size], @number)
+    :quit => {
+      @dismiss()
+      @has_quit = true
+      return
+    }
   }
 
   self = App { ..App.new(scale, number), ribbons: @ribbons }

@@ -52,12 +52,25 @@ test "a size or a number that doesn't exist is refused" {
   expect main() == 2
 }
 
+fn quit_after(time: Duration) {
+  Stdin.after(time, "q")
+  Stdin.after(time + 1s, "\r")
+}
+
+test "once there's a move to lose, q and Enter end the program, and so does Ctrl-C" {
+  run_as_written()
+  (key, status) = each(("\r", 0), ("\x03", 130))
+  Stdin.after(1s, "  q")
+  Stdin.after(2s, key)
+  expect main() == status and Terminal.mode is :normal and Stdout.out.contains("Nothing is saved")
+}
+
 test "a leak is drawn, and nothing is lost, if Enter arrives along with the move" {
   run_as_written()
   Env.arguments = ["--number", "1"]
   Stdin.after(1s, " k lj")
   Stdin.after(2s, "l\r")
-  Stdin.after(3s, "q")
+  quit_after(3s)
   expect main() == 0 and Stdout.out.contains("Leak!") and not Stdout.out.contains("took")
 }
 
@@ -66,7 +79,7 @@ test "Enter goes ahead with a leak that's been drawn" {
   Env.arguments = ["--number", "1"]
   Stdin.after(1s, " k ljl")
   Stdin.after(2s, "\r")
-  Stdin.after(3s, "q")
+  quit_after(3s)
   expect main() == 0 and Stdout.out.contains("Leak!") and Stdout.out.contains("took")
 }
 
@@ -89,7 +102,7 @@ test "nothing is lost if Enter is typed while a leak is still being drawn" {
   Stdin.after(1s, " k lj")
   Stdin.after(2s, "l")
   Stdin.after(2200ms, "\r")
-  Stdin.after(4s, "q")
+  quit_after(4s)
   with Stdout = SlowTerminal { delay: 300ms } { expect main() == 0 }
   expect Stdout.out.contains("Leak!") and not Stdout.out.contains("took")
 }
@@ -100,7 +113,7 @@ test "a ribbon isn't skipped by an Enter that's typed while it's still being dra
   Stdin.after(1s, " k lj  hjllk1l")
   Stdin.after(2s, "k\r")
   Stdin.after(2200ms, "\r")
-  Stdin.after(4s, "q")
+  quit_after(4s)
   with Stdout = SlowTerminal { delay: 300ms } { expect main() == 0 }
   expect Stdout.out.contains("GOLD") and not Stdout.out.contains("village")
 }
@@ -118,7 +131,7 @@ test "nothing is lost if Enter is typed as a leak comes out from behind a small 
   resize_after(2001ms, 40, 10)
   resize_after(3s, 80, 24)
   Stdin.after(3080ms, "\r")
-  Stdin.after(4s, "q")
+  quit_after(4s)
   expect main() == 0 and Stdout.out.contains("Enlarge")
   expect Stdout.out.contains("Leak!") and not Stdout.out.contains("took")
 }

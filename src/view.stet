@@ -1,7 +1,7 @@
 // What the screen shows, and what each key does.
 import extra/term_ui as ui
 import extra/tui { Key, Style }
-import ./app { App }
+import ./app { App, Departure, is_untouched }
 import ./board { Board, Move }
 import ./costumes { costumes }
 import ./demo { Demo }
@@ -29,11 +29,14 @@ table keys_for(direction: Direction) -> (Key, Key, Key) {
 // This runs again after every key or timer, so change the state only inside a handler, such as
 // `if ui.is_pressed(…)` or `if ui.every(…)`.
 pub fn show(edit app: App) {
-  // No key reaches the game from the help page or the demonstration.
-  claim if old app.is_reading_help or old app.demo is not none { app.game == old app.game }
+  // No key makes a move or brings up a leak from the help page or the demonstration.
+  claim if old app.is_reading_help or old app.demo is not none {
+    app.game == old app.game or (is_untouched(old app.game, app.game) and app.game.leak is none)
+  }
 
   ui.with_size((columns, rows) => {
-    if columns < min_columns or rows < min_rows {
+    is_too_small = columns < min_columns or rows < min_rows
+    if is_too_small {
       // The game takes no keys here, since the player couldn't see a leak. One that's waiting
       // is timed afresh when it's back. That needs no handler, since it does no harm to repeat it.
       app.note_shown(none)
@@ -54,9 +57,20 @@ pub fn show(edit app: App) {
       time_glance(edit app)
       handle_game_keys(edit app)
     }
+
+    if ui.is_pressed(:char('q')) {
+      if is_too_small { ui.quit() } else { ask_to_quit(edit app) }
+    }
   })
 
-  if ui.is_pressed(:char('q')) { ui.quit() }
+  if app.has_quit { ui.quit() }
+}
+
+// Any question is asked over the player's own game.
+fn ask_to_quit(edit app: App) {
+  app.is_reading_help = false
+  app.demo = none
+  app.ask_to_depart(:quit)
 }
 
 // The clock is read once for a whole run of keys, and their frame is only sent afterward. So a
@@ -237,17 +251,8 @@ fn key_line(keys: [(Str, Str)]) {
 }
 
 fn advice(app: App) -> Text {
+  if app.question is some(departure) { return question(departure) }
   if app.game.board.is_clear() { return congratulations(app.game) }
-  if app.question is some(departure) {
-    offer = match departure {
-      :restart => "start this town again"
-      :next_town => "go to the next town"
-      :next_size => "go to a town of another size"
-    }
-
-    return "Give up this dance, and {offer}?\nPress Enter to go, or Esc to stay."
-  }
-
   if app.game.leak is some(leak) {
     return "Leak! If this junction is left unguarded, snow takes back {streets(leak.lost.size)}, marked xxx. Press Enter to go anyway, or Esc to stay."
   }
@@ -263,6 +268,17 @@ fn advice(app: App) -> Text {
       "Choose a junction for {costumes[app.game.board.dancers.size].name}, and press Space."
     (none, :leader(dancer)) => "{costumes[dancer].name} is ready to stomp."
   }
+}
+
+fn question(departure: Departure) -> Text {
+  offer = match departure {
+    :restart => "start this town again"
+    :next_town => "go to the next town"
+    :next_size => "go to a town of another size"
+    :quit => return "Quit the festival? Nothing is saved.\nPress Enter to quit, or Esc to stay."
+  }
+
+  "Give up this dance, and {offer}?\nPress Enter to go, or Esc to stay."
 }
 
 fn wording(hint: Hint, board: Board) -> Text {

@@ -121,7 +121,7 @@ test "a leak that another key has withdrawn is gone from the map, and Enter does
   // Tusk waits in the snow, and Bramble is about to leave the fork.
   expect player.press("{to_the_fork} l 1h").contains("Leak!")
   board = copy player.app.game.board
-  screen = player.press(each(" ", "\t", "1", "2", "7", "j", "\x1b", "??", "dd", "r\x1b"))
+  screen = player.press(each(" ", "\t", "1", "2", "7", "j", "\x1b", "??", "dd", "r\x1b", "q\x1b"))
   expect not screen.contains("Leak!") and not screen.contains("xxx")
   expect player.confirm() == screen and player.app.game.board == board
 }
@@ -859,9 +859,9 @@ test "a hint takes a leak away, and one u takes its move back" {
 
 test "a hint takes a question away" {
   var player = Player.new()
-  _ = player.press("{to_the_fork}{each("r", "n", "s")}")
+  _ = player.press("{to_the_fork}{each("r", "n", "s", "q")}")
   player.wait(1s)
-  expect not player.press("i").contains("Give up")
+  expect not player.press("i").contains("Esc to stay")
   expect player.confirm().contains("hamlet no. 1") and player.app.game.past.size == 4
 }
 
@@ -920,7 +920,7 @@ test "any other key withdraws a hint, and does what it would have done without o
   _ = other.press(start)
   (with_hint, without) = (copy asker.app, copy other.app)
   expect with_hint.game.board == without.game.board and with_hint.game.past == without.game.past
-  for key in "hjklHJKL \t127\x1bu\x7fd?rns".chars {
+  for key in "hjklHJKL \t127\x1bu\x7fd?rnsq".chars {
     (asker.app, other.app) = (with_hint, without)
     expect asker.press("{key}") == other.press("{key}") and asker.app == other.app
   }

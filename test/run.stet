@@ -12,7 +12,7 @@ fn wait_for(terminal: net.Conn, edit screen: tui.Pane, text: Str) {
   }
 }
 
-// Starts the program, closes its help page, plays, and then quits.
+// Starts the program, closes its help page, plays, and then quits, which it's asked about.
 fn with_game<E>(command: exec.Command, play: fn(net.Conn, edit tui.Pane) fails E) {
   options = exec.Start {
     input: :terminal,
@@ -30,6 +30,9 @@ fn with_game<E>(command: exec.Command, play: fn(net.Conn, edit tui.Pane) fails E
   wait_for(terminal, edit screen, "Choose a junction")
   play(terminal, edit screen)
   terminal.add("q".bytes)
+  wait_for(terminal, edit screen, "Nothing is saved")
+  _ = tasks.sleep(500ms)
+  terminal.add("\r".bytes)
 
   // Read to the end, since it can't end while the terminal's buffer is full.
   while tasks.limit_waits(10s, () => terminal.next()) is not none {}
@@ -47,6 +50,7 @@ fn watch_a_city(terminal: net.Conn, edit screen: tui.Pane) {
   // This steps through the whole demonstration of a town of the largest size.
   terminal.add("usssd{"l".repeat(200)}".bytes)
   wait_for(terminal, edit screen, "All clear with 5 dancers")
+  terminal.add("d ".bytes)
 }
 
 fn ask_after_a_long_game(terminal: net.Conn, edit screen: tui.Pane) {
