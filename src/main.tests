@@ -118,6 +118,41 @@ test "a ribbon isn't skipped by an Enter that's typed while it's still being dra
   expect Stdout.out.contains("GOLD") and not Stdout.out.contains("village")
 }
 
+// A terminal that takes no output during each of its stops, as after tcflow. They're in order, and
+// are counted from `start`.
+type StoppedTerminal { start: MonotonicTime, stops: List<(Duration, Duration)> }
+
+StoppedTerminal is Stdout {
+  fn write(self, data: [u8]) { Stdout.write(data) }
+  fn flush(self) -> Stdout.flush { Stdout.flush() }
+
+  fn write_unbuffered(self, data: [u8], more_ms: Int) -> Stdout.write_unbuffered {
+    for (from, until) in @stops {
+      now = Clock.monotonic() - @start
+      if from <= now < until { _ = tasks.sleep(until - now) }
+    }
+
+    Stdout.write_unbuffered(data, more_ms)
+  }
+}
+
+test "an Enter is dropped while the terminal's output is stopped, and works once it's resumed" {
+  run_as_written()
+  Env.arguments = ["--number", "1"]
+  Stdin.after(1s, " k lj")
+  Stdin.after(2s, each("l", "L"))
+  if each(false, true) { Stdin.after(2050ms, "\r") }
+  Stdin.after(2700ms, "\r")
+  presses_again = each(false, true)
+  if presses_again { Stdin.after(4200ms, "\r") }
+  quit_after(5s)
+  with Stdout = StoppedTerminal { start: Clock.monotonic(), stops: [(1900ms, 4s)] } {
+    expect main() == 0
+  }
+
+  expect Stdout.out.contains("Leak!") and Stdout.out.contains("took") == presses_again
+}
+
 fn resize_after(time: Duration, columns: Int, rows: Int) {
   Terminal.after(time, columns, rows)
   Signals.after(time, :winch)
