@@ -1,8 +1,11 @@
 // These tests run the real main on a fake terminal. Time is simulated, so waiting takes no time.
+import random
+import sim
 import sockets { FakeSignals }
 import system { FakeEnv, FakeLog, FakeStdin, FakeStdout }
 import tasks
 import unix { FakeTerminal }
+import extra/tui
 
 with Env = FakeEnv.new(),
   Log = FakeLog.new(),
@@ -114,12 +117,15 @@ test "a ribbon isn't skipped by an Enter that's typed while it's still being dra
   Stdin.after(2s, "k\r")
   Stdin.after(2200ms, "\r")
   quit_after(4s)
-  with Stdout = SlowTerminal { delay: 300ms } { expect main() == 0 }
-  expect Stdout.out.contains("GOLD") and not Stdout.out.contains("village")
+  with Stdout = StoppedTerminal { start: Clock.monotonic(), stops: [] } {
+    with Stdout = SlowTerminal { delay: 300ms } { expect main() == 0 }
+  }
+
+  expect time_taken("GOLD") is not none and time_taken("village") is none
 }
 
 // A terminal that takes no output during each of its stops, as after tcflow. They're in order, and
-// are counted from `start`.
+// are counted from `start`. It stamps each frame as it takes it, with a bell and the milliseconds.
 type StoppedTerminal { start: MonotonicTime, stops: List<(Duration, Duration)> }
 
 StoppedTerminal is Stdout {
@@ -132,6 +138,7 @@ StoppedTerminal is Stdout {
       if from <= now < until { _ = tasks.sleep(until - now) }
     }
 
+    Stdout.write("\x07{(Clock.monotonic() - @start).ms()} ")
     Stdout.write_unbuffered(data, more_ms)
   }
 }
@@ -151,6 +158,96 @@ test "an Enter is dropped while the terminal's output is stopped, and works once
   }
 
   expect Stdout.out.contains("Leak!") and Stdout.out.contains("took") == presses_again
+}
+
+// Returns when a StoppedTerminal first had that text on its screen. A frame leaves out the letters
+// that stay the same, so they're played on a terminal emulator.
+fn time_taken(text: Str) -> Duration? {
+  var screen = tui.Pane.new(80, 24, 0)
+  for stamped in Stdout.out.split('\x07') {
+    (stamp, frame) = stamped.cut(' ')
+    _ = screen.push(frame else continue)
+    if screen.frame(0).text().contains(text) { return (try stamp.to_int()) * 1ms }
+  }
+
+  none
+}
+
+// Returns a time that's often near one that matters, and may be far longer than any timer waits.
+fn some_time(edit rng: random.Rng) -> Duration {
+  [0ms, 0ms, 90ms, 490ms, 1s, 5s][rng.below(6)] + rng.between(1, 20) * 1ms
+}
+
+test "whenever the output stops, Enter counts just when its warning has been taken and looked at" (
+  seed: u32,
+) {
+  run_as_written()
+  set_time_limit(120s)
+  var rng = random.new(seed)
+  (start, key, warning, outcome) = [
+    (" k lj", "l", "Leak!", "took"),
+    (" k lj", "s", "Give up", "village"),
+    (" k lj  hjllk1l", "k", "GOLD", "village"),
+  ][rng.below(3)]
+  Env.arguments = ["--number", "1"]
+  Stdin.after(1s, start)
+
+  // An earlier frame may be the one that's held up, and the warning's may be held up again.
+  var time = 2s, stops = List<(Duration, Duration)>()
+  for _ in 0..3 {
+    from = time + rng.below(2) * some_time(edit rng)
+    time = from + some_time(edit rng)
+    stops.push((from, time))
+  }
+
+  var pressed_at = 2s + some_time(edit rng)
+  Stdin.after(pressed_at, ["", "i"][rng.below(2)])
+  pressed_at += some_time(edit rng)
+  Stdin.after(pressed_at, key)
+  for _ in 0..3 {
+    pressed_at += some_time(edit rng)
+    Stdin.after(pressed_at, "\r")
+  }
+
+  Stdin.after(max(time, pressed_at) + 1s, "\x03")
+  with Stdout = StoppedTerminal { start: Clock.monotonic(), stops } { expect main() == 130 }
+
+  // The game may take a few milliseconds to notice that the frame is out.
+  taken_at = time_taken(warning) else panic("the warning never reached the terminal")
+  has_gone_ahead = time_taken(outcome) is not none
+  if pressed_at < taken_at + 100ms { expect not has_gone_ahead }
+  if pressed_at >= taken_at + 115ms { expect has_gone_ahead }
+}
+
+// Hands over the waiting keys a few at a time, and keeps the program busy with each few.
+data Backlog {}
+
+Backlog is Stdin {
+  fn read(self, max_bytes: Int) -> Stdin.read {
+    sim.block_core(1ms)
+    Stdin.read(min(max_bytes, 4))
+  }
+
+  fn read_into(self, edit into: [u8]) -> Stdin.read_into {
+    sim.block_core(1ms)
+    Stdin.read_into(edit into[..min(into.size, 4)])
+  }
+
+  fn open_file(self) -> Stdin.open_file { :stream }
+  fn stat_file(self) -> Stdin.stat_file { :stream }
+}
+
+test "an Enter that's typed before a leak is drawn is dropped, however late it's read" {
+  run_as_written()
+
+  // A read that waited, though there were keys for it, would look just like a lagging link.
+  sim.set_max_delay(0ms)
+  Env.arguments = ["--number", "1"]
+  Stdin.after(1s, " k lj")
+  Stdin.after(2s, "l{"x".repeat(1000)}\r")
+  quit_after(4s)
+  with Stdin = Backlog {} { expect main() == 0 }
+  expect Stdout.out.contains("Leak!") and not Stdout.out.contains("took")
 }
 
 fn resize_after(time: Duration, columns: Int, rows: Int) {
