@@ -13,6 +13,7 @@
 9. A run leaves the same board and tally as walking its streets one at a time.
 10. A run never turns a corner, passes another dancer, or moves anyone but the leader.
 11. While the window is large enough, `q` never throws away an unfinished game or a ribbon without asking.
+12. I never lose ground to an Enter that I pressed before the terminal took the leak's frame.
 
 ## Other rules
 - A dancer who is on the map can't be picked up. The rest of the troupe may be placed at any time, on any
@@ -34,8 +35,9 @@
 - From the help page or the demonstration, `q` returns to the game to ask. In a cleared town its question takes the
   place of the congratulations. In a window that's too small it quits at once, and Ctrl-C does so everywhere.
 - Only Enter confirms a leak, so a key that's held down can't. Any other action withdraws it, as `i` does.
-- A leak, a question or a ribbon counts as shown once it has been drawn and then stayed up for a tenth of a
-  second. An earlier Enter is dropped, so keys that are pasted or arrive together can't answer it or skip it.
+- A leak, a question or a ribbon counts as shown once the terminal has taken its frame, however long that takes,
+  and it has then stayed up for a tenth of a second. An earlier Enter is dropped, so keys that are pasted or arrive
+  together can't answer it or skip it. The terminal is never asked a query.
   A window that's too small starts that time over, and for a ribbon so do the help page, the demonstration and a question.
 - Undo, hints and the demonstration cost no ribbon, and have no limit. The tally counts each town's best
   ribbon once, until the program ends.

@@ -8,6 +8,7 @@ import terminal
 import extra/term_ui as ui
 import ./app { App }
 import ./generate { Scale }
+import ./traffic { Traffic, Watch, WatchedScreen }
 import ./view
 
 // Stomp Winter Out of Town: a puzzle about clearing streets of snow that keeps creeping back.
@@ -27,11 +28,15 @@ const time_to_stop = 5s
 // Takes over the terminal, runs the view until it ends, and then puts the terminal back.
 fn run_on_screen(edit app: App) -> ui.Ending {
   (ending, received) = terminal.full_screen(time_to_stop, screen => with ScreenIo = screen.io() {
-    ui.run(
-      edit app,
-      ui.Options { uses_mouse: false, uses_alt: false },
-      (edit draft, edit provider) => with ui.View = edit provider { view.show(edit draft) },
-    )
+    with Traffic = Watch.new() {
+      with ScreenIo = WatchedScreen {} {
+        ui.run(
+          edit app,
+          ui.Options { uses_mouse: false, uses_alt: false },
+          (edit draft, edit provider) => with ui.View = edit provider { view.show(edit draft) },
+        )
+      }
+    }
   })
 
   // If a signal stopped the program, it exits by that signal once main has returned.

@@ -11,6 +11,7 @@ import ./hint { Hint }
 import ./map { Marks, ahead_mark, join_mark }
 import ./sidebar { alarm, muted, ribbon_color }
 import ./town { Direction }
+import ./traffic { Traffic }
 
 // The largest town needs this much room for its streets to show between its dancers.
 const min_columns = 76
@@ -74,12 +75,14 @@ fn ask_to_quit(edit app: App) {
 }
 
 // The clock is read once for a whole run of keys, and their frame is only sent afterward. So a
-// leak, a question or a ribbon is timed from a timer's beat, which comes after that frame. It's
-// `every` because one of them can take another's place with no frame between them.
+// leak, a question or a ribbon is timed from the first beat of a timer at which the terminal has
+// taken every frame, and no keys that were typed before then are left to read.
 fn time_glance(edit app: App) {
-  if app.needs_a_glance() and app.shown_at is none and ui.every("drawn", 1ms) {
-    app.note_shown(ui.elapsed())
-  }
+  if not app.needs_a_glance() or app.shown_at is not none { return }
+
+  // A frame may be held up for long, so it beats more slowly then.
+  period = if Traffic.is_drawing() { 10ms } else { 1ms }
+  if ui.every("drawn", period) and Traffic.has_been_quiet() { app.note_shown(ui.elapsed()) }
 }
 
 fn is_steered(direction: Direction) -> Bool {

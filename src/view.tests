@@ -7,6 +7,10 @@ import ./reader { Reader, Seen }
 import ./sketch { at }
 import ./stray { stray_move }
 import ./town { Junction, Street }
+import ./traffic { Watch }
+
+// With no terminal, every frame is taken at once.
+with Traffic = Watch.new()
 
 type Player { app: App, session: ui.Session }
 
