@@ -846,6 +846,31 @@ test "a poor start can still win gold, with no undos" {
   expect player.follow_hints("gold").contains("1 gold")
 }
 
+test "dancers who are apart in the snow can meet, and win gold with no undos" {
+  (scale, number, keys, clear, streets, dancers) = each(
+    (Scale.hamlet, 1, "  l ", 0, 9, 2),
+    (Scale.village, 1, "   l j ", 1, 15, 3),
+    (Scale.city, 3, "  l  l  j  j ", 0, 40, 5),
+  )
+  var player = Player.new(scale, u32(number))
+  player.session.resize((min_columns, min_rows))
+  hint = player.press("{keys}i")
+  expect hint.contains(" {clear} of {streets} streets clear") and not hint.contains("for gold.")
+  expect player.app.game.board.dancers.size == dancers and hint.contains("Hint for gold")
+  screen = player.follow_hints("gold")
+  expect screen.contains("{streets} of {streets} streets clear")
+    and screen.contains("You used {dancers} dancers")
+    and screen.contains("1 gold")
+}
+
+test "a whole troupe that's spread out can still win green, or gold with two undos" {
+  var player = Player.new()
+  hint = player.press("  l  l  j i")
+  expect Set.of(player.app.game.board.dancers).size == 4
+  expect hint.contains("Hint for green") and hint.contains("with 2 undos for gold")
+  expect player.follow_hints("green").contains("1 green")
+}
+
 test "a hint takes a leak away, and one u takes its move back" {
   var player = Player.new()
   expect player.press("llk j").contains("1 of 9 streets clear")
