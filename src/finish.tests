@@ -3,7 +3,7 @@ import ./board { Move }
 import ./generate { Scale }
 import ./puzzle { Puzzle }
 import ./sketch { at, fork, lane, streets_of }
-import ./stray { allowed_moves, stray_move }
+import ./stray { allowed_moves, scattered, stray_move }
 
 fn has_finish(drawing: Str, moves: [Move], limit: Size) -> Bool {
   var board = Board.new(streets_of(drawing), 7)
@@ -48,7 +48,7 @@ test "the last newcomer isn't spent on a dead end in a patch that can't get any 
   expect has_finish(comb, [:place(at(2, 0)), :place(at(each(0, 4), 0))], 3)
 }
 
-// Whether a hint has to consider the move.
+// Whether a hint has to consider the move, once any strays have met.
 fn is_in_scope(board: Board, move: Move) -> Bool {
   if not board.losses(move).is_empty() { return false }
   match move {
@@ -64,9 +64,45 @@ fn is_in_scope(board: Board, move: Move) -> Bool {
   }
 }
 
+fn is_stray(board: Board, dancer: Size) -> Bool {
+  here = board.dancers[dancer]
+  var streets = 0
+  for index, street in board.streets {
+    if not street.touches(here) { continue }
+    if not board.frozen[index] { return false }
+    streets += 1
+  }
+
+  streets >= 2 and board.dancers.count(place => place == here) == 1
+}
+
+// Tries every way for the strays to walk that leaves the snow as it is, and returns the boards on
+// which they've all come to one junction.
+fn model_meetings(start: Board) -> List<Board> {
+  strays = List.filled_by(start.dancers.size, i => i).filter(dancer => is_stray(start, dancer))
+  var waiting: List<Board> = [start], seen = Set<List<(Int, Int)>>(), meetings = List<Board>()
+  while waiting.pop() is some(board) {
+    if Set.of(strays.map(dancer => board.dancers[dancer])).size == 1 { meetings.push(board) }
+    for dancer in strays {
+      for street in 0..board.streets.size {
+        if not board.allows(:walk(dancer, street)) { continue }
+        next = board.after(:walk(dancer, street))
+        places = next.dancers.map(place => (place.x, place.y)).sorted()
+        if next.frozen == start.frozen and not seen.has(places) {
+          seen.add(places)
+          waiting.push(next)
+        }
+      }
+    }
+  }
+
+  meetings
+}
+
 // A plain model, which tries every run of such moves under the real rules.
 fn model_has_finish(start: Board, limit: Size) -> Bool {
-  var waiting: List<Board> = [start], seen = Set<(List<(Int, Int)>, List<Bool>)>()
+  var waiting = model_meetings(start), seen = Set<(List<(Int, Int)>, List<Bool>)>()
+  waiting.push(start)
   while waiting.pop() is some(board) {
     if board.dancers.size > limit { continue }
     if board.is_clear() { return true }
@@ -85,6 +121,7 @@ fn model_has_finish(start: Board, limit: Size) -> Bool {
 }
 
 test "the search finds a finish exactly when trying every game does" (number: u32, seed: u32) {
+  set_time_limit(120s)
   var rng = random.new(seed)
   puzzle = Puzzle.numbered([Scale.hamlet, Scale.village][rng.below(2)], number)
   limit = rng.between(puzzle.par, puzzle.troupe)
@@ -95,6 +132,19 @@ test "the search finds a finish exactly when trying every game does" (number: u3
     expect search.can_finish(board) == model_has_finish(board, limit)
     board = board.after(stray_move(board, edit rng))
   }
+}
+
+test "so it does with dancers placed at random, around any ground that's held" (
+  number: u32,
+  seed: u32,
+) {
+  set_time_limit(120s)
+  var rng = random.new(seed)
+  puzzle = Puzzle.numbered([Scale.hamlet, Scale.village][rng.below(2)], number)
+  board = scattered(puzzle, edit rng)
+  limit = rng.between(max(puzzle.par, board.dancers.size), puzzle.troupe)
+  var search = Search.new(puzzle.streets, limit)
+  expect search.can_finish(board) == model_has_finish(board, limit)
 }
 
 test "wherever there's a finish, taking the first move again and again clears the town" (

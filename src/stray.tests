@@ -1,6 +1,7 @@
 // Lets a test play badly, to reach boards that no sweep would.
 import random { Rng }
 import ./board { Board, Move }
+import ./puzzle { Puzzle }
 import ./town { junctions }
 
 pub fn allowed_moves(board: Board) -> List<Move> {
@@ -24,4 +25,16 @@ pub fn stray_move(board: Board, edit rng: Rng) -> Move {
 
     if rng.below(odds) == 0 { return move }
   }
+}
+
+// Places some of the troupe at random, after a few bad moves or none.
+pub fn scattered(puzzle: Puzzle, edit rng: Rng) -> Board {
+  var board = puzzle.start()
+  for _ in 0..rng.below(2) * rng.below(8) { board = board.after(stray_move(board, edit rng)) }
+  places = junctions(puzzle.streets)
+  for _ in board.dancers.size..rng.between(2, puzzle.troupe) {
+    board = board.after(:place(places[rng.below(places.size)]))
+  }
+
+  board
 }
