@@ -45,6 +45,8 @@
 - A hint names the best ribbon that it finds a finish for, counting the dancers who are on the map, and
   gives that finish's first move. If the move clears nothing, it also marks the street that following the
   hints will clear next. The same board always gives the same hint.
+- A hint finds the finishes that begin with all the strays walking through the snow to one junction, whichever
+  serves, and its count of undos goes by those too. README.md says what a stray is, and where the search stops.
 - Unless a hint says gold, it gives the fewest undos after which one would. If it finds no finish, it says
   that it sees no way, never that there is none, and offers no move.
 - A hint's marks are unlike a leak's even without color, and hide no dancer and no street's snow.

@@ -1,8 +1,9 @@
 // Searches for a finish: moves that clear the town from any board, and never lose ground. It looks
-// at those in which snow follows nobody but a lone dancer, and each newcomer starts on a junction
-// with a dancer or a clear street, or anywhere on an empty map.
+// at those in which each newcomer starts on a junction with a dancer or a clear street, or anywhere
+// on an empty map. Snow follows nobody, except that first all the strays may walk to one junction.
+// A stray is alone on a junction that has two or more streets, all frozen.
 //
-// In such a finish, the ground that's held is in patches, which only grow and merge. Each junction
+// From then on, the ground that's held is in patches, which only grow and merge. Each junction
 // of a patch that has a frozen street ties up one dancer as its guard, and the others can walk
 // anywhere in that patch. So the search only counts them, and looks for an order in which to clear
 // the streets.
@@ -76,23 +77,12 @@ fn cleared_on(board: Board) -> u64 {
   cleared
 }
 
-// Whether the first street may still be cleared from anywhere. A lone dancer who holds nothing can
-// walk to any junction with the snow behind them, unless they're in a dead end, whose street would
-// stay clear.
-fn Search.can_start_anywhere(self, places: [Size], cleared: u64) -> Bool {
-  match places {
-    [] => true
-    [place] => cleared == 0 and @corners[place].streets.count_ones() > 1
-    else => false
-  }
-}
-
 // Whether there's a finish from that board, which has to be of this town.
 pub fn Search.can_finish(edit self, board: Board) -> Bool {
   (places, cleared) = (@places(board), cleared_on(board))
   if max(places.size, 1) > @limit { return false }
-  if @can_start_anywhere(places, cleared) { return @first_start() is not none }
-  @is_winnable(@position(places, cleared))
+  if places.is_empty() { return @first_start() is not none }
+  @is_winnable(@position(places, cleared)) or @move_to_meet(places, cleared) is not none
 }
 
 // Returns a junction from which the snowy town can be cleared.
@@ -212,19 +202,21 @@ fn Search.after(self, take position: Position, stomp: Stomp) -> Position {
 
 // Returns the first move of a finish that has at most `limit` dancers.
 //
-// It heads for the start or the stomp that takes the fewest moves to reach, of those that leave the
-// town winnable. That one is then a move nearer, so asking again after each move can't go round in
-// circles.
+// It heads for the stomp that takes the fewest moves to reach, of those that leave the town
+// winnable, or for such a meeting if there's no such stomp. That one is then a move nearer, so
+// asking again after each move can't go round in circles.
 pub fn first_move(board: Board, limit: Size) -> Move? {
+  if max(board.dancers.size, 1) > limit { return none }
   var search = Search.new(board.streets, limit)
-  if not search.can_finish(board) { return none }
   (places, cleared) = (search.places(board), cleared_on(board))
-  if search.can_start_anywhere(places, cleared) and search.move_to_start(places) is some(move) {
-    return move
+  if places.is_empty() {
+    return :place(search.corners[try search.first_start()].junction)
   }
 
   position = search.position(places, cleared)
-  trips = search.trips(search.spare_dancers(places, cleared), places, cleared)
+  if not search.is_winnable(copy position) { return search.move_to_meet(places, cleared) }
+
+  trips = search.trips(search.spare_dancers(places, cleared), places, cleared, exits: 0)
   approaches = search.possible_stomps(position).map(stomp => search.approach(stomp, places, trips))
   for approach in approaches.sorted_by(approach => approach.delay) {
     if search.is_winnable(search.after(position, approach.stomp)) { return approach.move }
@@ -233,14 +225,39 @@ pub fn first_move(board: Board, limit: Size) -> Move? {
   none
 }
 
-// Returns none if the lone dancer can start where they are.
-fn Search.move_to_start(edit self, places: [Size]) -> Move? {
-  if places.is_empty() { return :place(@corners[try @first_start()].junction) }
-  for trip in @trips([0], places, u64.max_value()) {
-    if @is_winnable(@position([trip.goal], 0)) { return :walk(0, try trip.first_street) }
+// A stray can walk off with the snow behind them. Anyone else would clear the street, or lose one.
+fn Search.is_stray(self, dancer: Size, places: [Size], cleared: u64) -> Bool {
+  streets = @corners[places[dancer]].streets
+  streets.count_ones() > 1
+    and (streets & cleared) == 0
+    and places.count(place => place == places[dancer]) == 1
+}
+
+// Returns a move toward the nearest meeting of all the strays that leaves the town winnable. The
+// one with the shortest way to go moves, so that no other is in their way.
+fn Search.move_to_meet(edit self, places: [Size], cleared: u64) -> Move? {
+  for meeting in @meetings(places, cleared).sorted_by(trips => trips.sum(trip => trip.length)) {
+    next = meeting.filter(trip => trip.length > 0).min_by(trip => trip.length) else continue
+    var met = copy places
+    for trip in meeting { met[trip.dancer] = trip.goal }
+    if @is_winnable(@position(met, cleared)) { return :walk(next.dancer, try next.first_street) }
   }
 
   none
+}
+
+// Returns all the strays' trips, for each junction that they can all reach.
+fn Search.meetings(self, places: [Size], cleared: u64) -> List<List<Trip>> {
+  var strays = List<Size>(), exits = u64.max_value()
+  for dancer, place in places {
+    if @is_stray(dancer, places, cleared) { strays.push(dancer) } else { exits &= ~only(place) }
+  }
+
+  routes = strays.map(stray => @trips([stray], places, cleared, exits))
+  first = routes.first() else return []
+  first
+    .map(lead => routes.filter_map(trips => trips.first_where(trip => trip.goal == lead.goal)))
+    .filter(meeting => meeting.size == strays.size)
 }
 
 // The first dancer on a junction is its guard, if it needs one.
@@ -256,13 +273,16 @@ fn Search.spare_dancers(self, places: [Size], cleared: u64) -> List<Size> {
 // A dancer's shortest walk to a junction. It has no first street if they're there already.
 data Trip { goal: Size, dancer: Size, length: Size = 0, first_street: Size? = none }
 
-// Returns a trip to each junction that those dancers can reach by those streets, shortest first.
-fn Search.trips(self, dancers: [Size], places: [Size], streets: u64) -> List<Trip> {
+// Returns a trip to each junction that those dancers can reach, shortest first. They take clear
+// streets, and frozen ones only from the junctions in `exits`.
+fn Search.trips(self, dancers: [Size], places: [Size], cleared: u64, exits: u64) -> List<Trip> {
   var trips = dancers.map(dancer => Trip { goal: places[dancer], dancer }), next = 0
   while trips.get(next) is some(trip) {
     next += 1
+    streets =
+      @corners[trip.goal].streets & (if has(exits, trip.goal) { u64.max_value() } else { cleared })
     for street in 0..@ends.size {
-      if not has(streets & @corners[trip.goal].streets, street) { continue }
+      if not has(streets, street) { continue }
       goal = @far_end(street, trip.goal)
       if trips.any(known => known.goal == goal) { continue }
       first_street = trip.first_street else street

@@ -18,9 +18,8 @@ test "the limit counts the dancers who are on the map" {
   expect has_finish(fork, crowd, 3) and not has_finish(fork, crowd, 2)
 }
 
-test "a lone dancer can walk through the snow to a better start, but two can't" {
+test "a lone dancer can walk through the snow to a better start" {
   expect has_finish(lane, [:place(at(1, 0))], 1)
-  expect not has_finish(lane, [:place(at(1, 0)), :place(at(2, 0))], 2)
 }
 
 const spectacles = """
@@ -34,17 +33,19 @@ test "a lone dancer in a dead end has to start there" {
   expect not has_finish(spectacles, [:place(at(2, 1))], 2)
 }
 
-test "dancers who are apart in the snow need a newcomer to join one of them" {
-  apart = [Move.place(at(1, 0)), Move.place(at(3, 0))]
-  expect has_finish(spectacles, apart, 3) and not has_finish(spectacles, apart, 2)
+const comb = """
+  +-+-+-+-+
+  | | | | |
+  + + + + +
+  """
+
+test "two strays can meet, but two dancers in dead ends can't" {
+  expect has_finish(comb, [:place(at(1, 0)), :place(at(3, 0))], 2)
+  in_dead_ends = [Move.place(at(1, 1)), Move.place(at(3, 1))]
+  expect has_finish(comb, in_dead_ends, 3) and not has_finish(comb, in_dead_ends, 2)
 }
 
 test "the last newcomer isn't spent on a dead end in a patch that can't get any further" {
-  comb = """
-    +-+-+-+-+
-    | | | | |
-    + + + + +
-    """
   expect has_finish(comb, [:place(at(2, 0)), :place(at(each(0, 4), 0))], 3)
 }
 
@@ -157,19 +158,29 @@ test "wherever there's a finish, taking the first move again and again clears th
   limit = rng.between(puzzle.par, puzzle.troupe)
   var board = Board.new(puzzle.streets, limit), search = Search.new(puzzle.streets, limit)
   for _ in 0..rng.below(12) { board = board.after(stray_move(board, edit rng)) }
+  if rng.below(2) == 0 { board = scattered(puzzle, edit rng) }
   if not search.can_finish(board) {
     expect first_move(board, limit) is none
     return
   }
 
-  var seen = List<Board>()
+  var seen = List<Board>(), is_meeting = true
   while not board.is_clear() {
     expect not seen.has(board)
     seen.push(board)
     move = first_move(board, limit) else panic("the finish was lost")
-    expect board.allows(move) and is_in_scope(board, move)
+    expect board.allows(move)
+
+    // Snow only follows strays, and only before anything else is done.
+    is_meeting = is_meeting
+      and move is :walk(dancer, _)
+      and is_stray(board, dancer)
+      and board.after(move).frozen == board.frozen
+    expect is_meeting or is_in_scope(board, move)
     board = board.after(move)
   }
+
+  expect board.dancers.size <= limit
 }
 
 test "an empty town of any size has a finish with its par" (scale: Scale, number: u32) {

@@ -3,6 +3,7 @@ import ./generate { Scale }
 import ./puzzle { Puzzle }
 import ./sketch { at, fork, lane, streets_of }
 import ./stray { stray_move }
+import ./town { junctions }
 
 fn Game.make(edit self, move: Move) {
   @attempt(move)
@@ -15,14 +16,20 @@ fn game_after(drawing: Str, moves: [Move]) -> Game {
   game
 }
 
-// A game that follows the sweep for a while, and then strays. It stops short of clearing the town.
+// A game that follows the sweep for a while, and then strays, and may scatter more dancers. It
+// stops short of clearing the town.
 fn stray_game(scale: Scale, number: u32, edit rng: Rng) -> Game {
   puzzle = Puzzle.numbered(scale, number)
   var game = Game.new(puzzle)
   for move in puzzle.sweep[..rng.below(2) * rng.below(puzzle.sweep.size)] { game.make(move) }
-  for _ in 0..rng.below(25) {
+  for _ in 0..rng.below([5, 25][rng.below(2)]) {
     game.make(stray_move(game.board, edit rng))
     if game.board.is_clear() { game.undo() }
+  }
+
+  places = junctions(puzzle.streets)
+  for _ in game.board.dancers.size..rng.below(2) * rng.between(2, puzzle.troupe) {
+    game.make(:place(places[rng.below(places.size)]))
   }
 
   game
@@ -34,9 +41,14 @@ test "each dancer who's on the map already counts toward the ribbon" {
   expect hint.offer?.ribbon == ribbon and hint.undos_for_gold == undos
 }
 
-test "there's no offer if the whole troupe is stuck in the snow" {
-  stuck = [1, 2, 3].map(x => Move.place(at(x, 0)))
-  expect Hint.new(game_after("{lane}-+", stuck)) == Hint { offer: none, undos_for_gold: 2 }
+test "there's no offer if the whole troupe is stuck in dead ends" {
+  comb = """
+    +-+-+-+-+-+
+    | | | | | |
+    + + + + + +
+    """
+  stuck = [1, 2, 3, 4].map(x => Move.place(at(x, 1)))
+  expect Hint.new(game_after(comb, stuck)) == Hint { offer: none, undos_for_gold: 3 }
 }
 
 test "a street is only pointed out if the move doesn't clear one" {

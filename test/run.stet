@@ -54,12 +54,13 @@ fn watch_a_city(terminal: net.Conn, edit screen: tui.Pane) {
 }
 
 fn ask_after_a_long_game(terminal: net.Conn, edit screen: tui.Pane) {
-  // Five dancers stand apart in the snow, and one paces, so the hint has to try every board since.
-  terminal.add("l  h  h  h  h {"kj".repeat(500)}1".bytes)
+  // Two dancers share a junction and one is in a dead end, so no meeting of the two strays wins
+  // gold. One of those paces, and the hint has to try every board since.
+  terminal.add("j    l  ljj  kkkk {"jk".repeat(500)}1".bytes)
   wait_for(terminal, edit screen, "Bramble is ready")
   asked_at = Clock.monotonic()
   terminal.add("i".bytes)
-  wait_for(terminal, edit screen, "with 1,004 undos for gold")
+  wait_for(terminal, edit screen, "with 1,002 undos for gold")
   if Clock.monotonic() - asked_at > 1s { panic("the hint took over a second") }
 }
 
