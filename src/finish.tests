@@ -49,6 +49,27 @@ test "the last newcomer isn't spent on a dead end in a patch that can't get any 
   expect has_finish(comb, [:place(at(2, 0)), :place(at(each(0, 4), 0))], 3)
 }
 
+// Hamlet 38. Two dancers come out of dead ends, and each guards one end of the middle street.
+fn with_two_guards() -> Board {
+  drawing = """
+    +-+ +
+      | |
+    +-+-+-+
+        | |
+        +-+
+    """
+  var board = Board.new(streets_of(drawing), 5)
+  moves: List<Move> = [:place(at(2, 0)), :walk(0, 2), :place(at(0, 1)), :walk(1, 3)]
+  for move in moves { board = board.after(move) }
+  board
+}
+
+test "strays can meet though one has to pass a guard, and so clears a street on the way" {
+  board = with_two_guards().after(:place(at(1, 0))).after(:place(at(3, 2)))
+  var search = Search.new(board.streets, 4)
+  expect search.can_finish(board)
+}
+
 // Whether a hint has to consider the move, once any strays have met.
 fn is_in_scope(board: Board, move: Move) -> Bool {
   if not board.losses(move).is_empty() { return false }
