@@ -99,12 +99,14 @@ fn is_stray(board: Board, dancer: Size) -> Bool {
 }
 
 // Tries every way for the strays to walk that leaves the snow as it is, and returns the boards on
-// which they've all come to one junction.
+// which they've all come to one junction, or each has come to a dancer who wasn't a stray.
 fn model_meetings(start: Board) -> List<Board> {
   strays = List.filled_by(start.dancers.size, i => i).filter(dancer => is_stray(start, dancer))
   var waiting: List<Board> = [start], seen = Set<List<(Int, Int)>>(), meetings = List<Board>()
   while waiting.pop() is some(board) {
-    if Set.of(strays.map(dancer => board.dancers[dancer])).size == 1 { meetings.push(board) }
+    goals = Set.of(strays.map(dancer => board.dancers[dancer]))
+    have_joined = goals.all(goal => start.dancers.find(goal) is some(host) and not strays.has(host))
+    if goals.size == 1 or have_joined { meetings.push(board) }
     for dancer in strays {
       for street in 0..board.streets.size {
         if not board.allows(:walk(dancer, street)) { continue }
@@ -169,6 +171,15 @@ test "so it does with dancers placed at random, around any ground that's held" (
   expect search.can_finish(board) == model_has_finish(board, limit)
 }
 
+test "so it does with two more dancers anywhere around two guards" {
+  var board = with_two_guards()
+  places = junctions(board.streets)
+  for _ in 0..2 { board = board.after(:place(places[each(0..places.size)])) }
+  var search = Search.new(board.streets, 4)
+  expect search.can_finish(board) == model_has_finish(board, 4)
+  expect_first_moves_finish(board, 4)
+}
+
 test "wherever there's a finish, taking the first move again and again clears the town" (
   scale: Scale,
   number: u32,
@@ -177,9 +188,14 @@ test "wherever there's a finish, taking the first move again and again clears th
   var rng = random.new(seed)
   puzzle = Puzzle.numbered(scale, number)
   limit = rng.between(puzzle.par, puzzle.troupe)
-  var board = Board.new(puzzle.streets, limit), search = Search.new(puzzle.streets, limit)
+  var board = Board.new(puzzle.streets, limit)
   for _ in 0..rng.below(12) { board = board.after(stray_move(board, edit rng)) }
   if rng.below(2) == 0 { board = scattered(puzzle, edit rng) }
+  expect_first_moves_finish(board, limit)
+}
+
+fn expect_first_moves_finish(take board: Board, limit: Size) {
+  var search = Search.new(board.streets, limit)
   if not search.can_finish(board) {
     expect first_move(board, limit) is none
     return
