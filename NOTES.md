@@ -46,7 +46,7 @@
   gives that finish's first move. If the move clears nothing, it also marks the street that following the
   hints will clear next. The same board always gives the same hint.
 - A hint finds the finishes that begin with all the strays walking through the snow to one junction, whichever
-  serves, and its count of undos goes by those too. README.md says what a stray is, and where the search stops.
+  serves, even if one has to pass a dancer who isn't a stray. Its count of undos goes by those too.
 - Unless a hint says gold, it gives the fewest undos after which one would. If it finds no finish, it says
   that it sees no way, never that there is none, and offers no move.
 - A hint's marks are unlike a leak's even without color, and hide no dancer and no street's snow.

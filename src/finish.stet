@@ -1,7 +1,7 @@
 // Searches for a finish: moves that clear the town from any board, and never lose ground. It looks
 // at those in which each newcomer starts on a junction with a dancer or a clear street, or anywhere
-// on an empty map. Snow follows nobody, except that first all the strays may walk to one junction.
-// A stray is alone on a junction that has two or more streets, all frozen.
+// on an empty map. Snow follows nobody, except that the strays may gather first. A stray is alone
+// on a junction that has two or more streets, all frozen.
 //
 // From then on, the ground that's held is in patches, which only grow and merge. Each junction
 // of a patch that has a frozen street ties up one dancer as its guard, and the others can walk
@@ -82,7 +82,7 @@ pub fn Search.can_finish(edit self, board: Board) -> Bool {
   (places, cleared) = (@places(board), cleared_on(board))
   if max(places.size, 1) > @limit { return false }
   if places.is_empty() { return @first_start() is not none }
-  @is_winnable(@position(places, cleared)) or @move_to_meet(places, cleared) is not none
+  @is_winnable(@position(places, cleared)) or @move_to_gather(places, cleared) is not none
 }
 
 // Returns a junction from which the snowy town can be cleared.
@@ -203,7 +203,7 @@ fn Search.after(self, take position: Position, stomp: Stomp) -> Position {
 // Returns the first move of a finish that has at most `limit` dancers.
 //
 // It heads for the stomp that takes the fewest moves to reach, of those that leave the town
-// winnable, or for such a meeting if there's no such stomp. That one is then a move nearer, so
+// winnable, or for such a gathering if there's no such stomp. That one is then a move nearer, so
 // asking again after each move can't go round in circles.
 pub fn first_move(board: Board, limit: Size) -> Move? {
   if max(board.dancers.size, 1) > limit { return none }
@@ -214,9 +214,9 @@ pub fn first_move(board: Board, limit: Size) -> Move? {
   }
 
   position = search.position(places, cleared)
-  if not search.is_winnable(copy position) { return search.move_to_meet(places, cleared) }
+  if not search.is_winnable(copy position) { return search.move_to_gather(places, cleared) }
 
-  trips = search.trips(search.spare_dancers(places, cleared), places, cleared, exits: 0)
+  trips = search.trips(search.spare_dancers(places, cleared), places, cleared)
   approaches = search.possible_stomps(position).map(stomp => search.approach(stomp, places, trips))
   for approach in approaches.sorted_by(approach => approach.delay) {
     if search.is_winnable(search.after(position, approach.stomp)) { return approach.move }
@@ -233,31 +233,47 @@ fn Search.is_stray(self, dancer: Size, places: [Size], cleared: u64) -> Bool {
     and places.count(place => place == places[dancer]) == 1
 }
 
-// Returns a move toward the nearest meeting of all the strays that leaves the town winnable. The
-// one with the shortest way to go moves, so that no other is in their way.
-fn Search.move_to_meet(edit self, places: [Size], cleared: u64) -> Move? {
-  for meeting in @meetings(places, cleared).sorted_by(trips => trips.sum(trip => trip.length)) {
-    next = meeting.filter(trip => trip.length > 0).min_by(trip => trip.length) else continue
-    var met = copy places
-    for trip in meeting { met[trip.dancer] = trip.goal }
-    if @is_winnable(@position(met, cleared)) { return :walk(next.dancer, try next.first_street) }
+// Returns a move toward the nearest gathering that leaves the town winnable. The stray with the
+// shortest way to go moves. No other is in their way, or the two could swap goals for a gathering
+// that sorts earlier.
+fn Search.move_to_gather(edit self, places: [Size], cleared: u64) -> Move? {
+  var gatherings = @gatherings(places, cleared)
+  gatherings.sort_by(
+    trips => (trips.sum(trip => trip.length), trips.map(trip => trip.length).sorted())
+  )
+  for trips in gatherings {
+    next = trips.filter(trip => trip.length > 0).min_by(trip => trip.length) else continue
+    var gathered = copy places
+    for trip in trips { gathered[trip.dancer] = trip.goal }
+    if @is_winnable(@position(gathered, cleared)) {
+      return :walk(next.dancer, try next.first_street)
+    }
   }
 
   none
 }
 
-// Returns all the strays' trips, for each junction that they can all reach.
-fn Search.meetings(self, places: [Size], cleared: u64) -> List<List<Trip>> {
-  var strays = List<Size>(), exits = u64.max_value()
+// A gathering has a trip for each stray. Either they all go to one junction, or each joins a dancer
+// who isn't a stray. The snow follows nobody past such a dancer, so any further walk is a stomp.
+fn Search.gatherings(self, places: [Size], cleared: u64) -> List<List<Trip>> {
+  var strays = List<Size>(), held = u64(0)
   for dancer, place in places {
-    if @is_stray(dancer, places, cleared) { strays.push(dancer) } else { exits &= ~only(place) }
+    if @is_stray(dancer, places, cleared) { strays.push(dancer) } else { held |= only(place) }
   }
 
-  routes = strays.map(stray => @trips([stray], places, cleared, exits))
-  first = routes.first() else return []
-  first
-    .map(lead => routes.filter_map(trips => trips.first_where(trip => trip.goal == lead.goal)))
-    .filter(meeting => meeting.size == strays.size)
+  var gatherings: List<List<Trip>> = [[]]
+  for stray in strays {
+    trips = @trips([stray], places, ~cleared, stops: held)
+    for so_far in replace(edit gatherings, []) {
+      for trip in trips {
+        all_meet = so_far.all(other => other.goal == trip.goal)
+        all_join = has(held, trip.goal) and so_far.all(other => has(held, other.goal))
+        if all_meet or all_join { gatherings.push(so_far + [trip]) }
+      }
+    }
+  }
+
+  gatherings
 }
 
 // The first dancer on a junction is its guard, if it needs one.
@@ -273,16 +289,15 @@ fn Search.spare_dancers(self, places: [Size], cleared: u64) -> List<Size> {
 // A dancer's shortest walk to a junction. It has no first street if they're there already.
 data Trip { goal: Size, dancer: Size, length: Size = 0, first_street: Size? = none }
 
-// Returns a trip to each junction that those dancers can reach, shortest first. They take clear
-// streets, and frozen ones only from the junctions in `exits`.
-fn Search.trips(self, dancers: [Size], places: [Size], cleared: u64, exits: u64) -> List<Trip> {
+// Returns a trip to each junction that those dancers can reach by those streets, shortest first.
+// None goes on past a junction in `stops`.
+fn Search.trips(self, dancers: [Size], places: [Size], streets: u64, stops: u64 = 0) -> List<Trip> {
   var trips = dancers.map(dancer => Trip { goal: places[dancer], dancer }), next = 0
   while trips.get(next) is some(trip) {
     next += 1
-    streets =
-      @corners[trip.goal].streets & (if has(exits, trip.goal) { u64.max_value() } else { cleared })
+    if has(stops, trip.goal) { continue }
     for street in 0..@ends.size {
-      if not has(streets, street) { continue }
+      if not has(streets & @corners[trip.goal].streets, street) { continue }
       goal = @far_end(street, trip.goal)
       if trips.any(known => known.goal == goal) { continue }
       first_street = trip.first_street else street
