@@ -66,12 +66,22 @@ test "following the hints wins their ribbon, loses no ground, and clears what th
   seed: u32,
 ) {
   var rng = random.new(seed)
-  var game = stray_game(scale, number, edit rng)
-  first = Hint.new(game).offer else return
-  var pointed_out: Size? = none
+  _ = follow_hints(stray_game(scale, number, edit rng))
+}
+
+test "they clear what they point out even if a better ribbon comes into reach on the way" {
+  var game = Game.new(Puzzle.numbered(:town, 6253))
+  for place in [at(5, 1), at(4, 0), at(2, 2), at(5, 2)] { game.make(:place(place)) }
+  expect Hint.new(game).offer?.ribbon == :silver and follow_hints(game) == :gold
+}
+
+// Checks each hint against those that come after it, and returns the ribbon that they win.
+fn follow_hints(take game: Game) -> Ribbon? {
+  var named = (try Hint.new(game).offer).ribbon, pointed_out: Size? = none
   while not game.board.is_clear() {
     offer = Hint.new(game).offer else panic("the hints gave out")
-    expect offer.ribbon == first.ribbon
+    expect offer.ribbon.rank >= named.rank
+    named = offer.ribbon
     before = copy game.board.frozen
     game.attempt(offer.move())
     expect game.leak is none
@@ -86,7 +96,8 @@ test "following the hints wins their ribbon, loses no ground, and clears what th
     pointed_out = offer.street_ahead
   }
 
-  expect game.ribbon() == first.ribbon
+  expect game.ribbon() == named
+  named
 }
 
 test "a hint says gold after just as many undos as it gave, and not before" (
