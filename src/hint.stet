@@ -64,15 +64,22 @@ pub fn best_offer(board: Board, par: Size) -> Offer? {
     if first_move(board, limit) is not none { result is some(offer) and offer.limit <= limit }
   }
 
+  limit = (try best_opening(board, par)).limit
+  moves = play_out(board, limit)
+  Offer { limit, ribbon: ribbon_for(limit, par), moves, street_ahead: street_ahead(board, par) }
+}
+
+data Opening { limit: Size, move: Move }
+
+// Returns the fewest dancers that the search has a finish for, and that finish's first move.
+fn best_opening(board: Board, par: Size) -> Opening? {
+  claim if result is some(opening) { par <= opening.limit <= board.troupe }
+  claim every limit in par..=board.troupe {
+    if first_move(board, limit) is not none { result is some(opening) and opening.limit <= limit }
+  }
+
   for limit in par..=board.troupe {
-    if first_move(board, limit) is none { continue }
-    moves = play_out(board, limit)
-    return Offer {
-      limit,
-      ribbon: ribbon_for(limit, par),
-      moves,
-      street_ahead: street_ahead(moves, board),
-    }
+    if first_move(board, limit) is some(move) { return Opening { limit, move } }
   }
 
   none
@@ -104,16 +111,18 @@ fn safe_step(board: Board, limit: Size) -> Step? {
   Step { move, next: board.after(move) }
 }
 
-fn street_ahead(moves: [Move], start: Board) -> Size? {
+// It follows the hints, which leave one finish for a better if that comes up as strays meet.
+fn street_ahead(start: Board, par: Size) -> Size? {
   var board = copy start
-  for done, move in moves {
-    board = board.after(move)
-    if move is :walk(_, street) and start.frozen[street] and not board.frozen[street] {
-      return if done == 0 { none } else { street }
+  loop {
+    move = best_opening(board, par)?.move else panic("the hints go on until the town is clear")
+    next = board.after(move)
+    if move is :walk(_, street) and board.frozen[street] and not next.frozen[street] {
+      return if board == start { none } else { street }
     }
-  }
 
-  panic("a finish clears the town")
+    board = next
+  }
 }
 
 // A hinted move loses no ground. It either clears the town for that ribbon or a better one, or else
