@@ -49,6 +49,16 @@ test "the options choose the town" {
   expect main() == 0 and Stdout.out.contains("city no. 4294967295")
 }
 
+test "with no options, the game starts in a hamlet whose number is from 1 to 9999" {
+  run_as_written()
+  (drawn, number) = each((0, 1), (9998, 9999))
+  Random.below.answer_next(drawn)
+  Stdin.after(1s, " ")
+  Stdin.after(2s, "q")
+  expect main() == 0 and Stdout.out.contains("hamlet no. {number}\x1b")
+  expect Random.below.calls.map(call => call.args.n) == [9999]
+}
+
 test "a size or a number that doesn't exist is refused" {
   (option, value) = each(("--size", "planet"), ("--number", "-1"), ("--number", "4294967296"))
   Env.arguments = [option, value]

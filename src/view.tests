@@ -6,7 +6,7 @@ import ./puzzle { max_troupe }
 import ./reader { Reader, Seen }
 import ./sketch { at }
 import ./stray { stray_move }
-import ./town { Junction, Street }
+import ./town { Junction, Street, junctions }
 import ./traffic { Watch }
 
 // With no terminal, every frame is taken at once.
@@ -1131,4 +1131,95 @@ test "the keys for a run are listed at the foot of the screen and on the help pa
   expect screen.contains("shift+arrow/HJKL run") and screen.contains("switch dancer")
   expect page.contains("shift+arrow, HJKL  run") and page.contains("Press Space to dance")
   expect screen.contains("q quit") and not screen.contains("…") and not page.contains("…")
+}
+
+test "the demonstration says what each move is for, and plays on when Space is pressed again" {
+  var player = Player.new()
+  start = player.press("d ")
+  expect start.contains("move 0 of 13, paused")
+    and start.contains("The town's own troupe shows how it's done.")
+  expect player.press("ll").contains("Tusk joins the dance.")
+  expect player.press("l").contains("Tusk stomps a street clear.")
+  expect player.press("l").contains("move 4 of 13, paused")
+  if each(false, true) {
+    expect player.press("l").contains("move 5 of 13, paused")
+  } else {
+    expect player.press(" ").contains("move 4 of 13\n")
+    player.wait(demo_beat)
+    expect player.press("").contains("move 5 of 13\n")
+  }
+
+  expect player.press("").contains("Tusk is free, and hurries along the clear streets to help.")
+}
+
+test "the first town of each size has a demonstration of a known length" {
+  (scale, moves) = each((Scale.hamlet, 13), (Scale.village, 28), (Scale.town, 44), (Scale.city, 67))
+  var player = Player.new(scale)
+  expect player.press("d").contains("move 0 of {moves}\n")
+}
+
+test "the hints win gold in the first town of each size in a known number of moves" {
+  (scale, moves) = each((Scale.hamlet, 13), (Scale.village, 26), (Scale.town, 41), (Scale.city, 66))
+  var player = Player.new(scale)
+  expect player.follow_hints("gold").contains("1 gold") and player.app.game.past.size == moves
+}
+
+test "each question takes the place of the last, and Enter answers only the one that's up" {
+  var player = Player.new()
+  restart = player.press("{to_the_fork}r")
+  expect restart.contains("Give up this dance, and start this town again?")
+  expect player.press("n").contains("Give up this dance, and go to the next town?")
+  expect player.press("s").contains("Give up this dance, and go to a town of another size?")
+  expect player.press("q").contains(quit_question)
+  player.wait(1s)
+  expect player.press("r\r") == restart
+  player.wait(200ms)
+  expect player.press("\r").contains("hamlet no. 1\n")
+  expect player.app.game.past.is_empty() and not player.session.has_quit()
+}
+
+test "n leaves a cleared town at once, even from the question of q" {
+  var player = Player.new()
+  expect player.press("{to_the_fork}{from_the_fork}q").contains(quit_question)
+  expect player.press("n").contains("hamlet no. 2  1 gold") and not player.app.is_asking()
+}
+
+test "u withdraws the question of q in a cleared town, and the tally keeps its ribbon" {
+  var player = Player.new()
+  expect player.press("{to_the_fork}{from_the_fork}q").contains(quit_question)
+  screen = player.press("u")
+  expect screen.contains("8 of 9 streets clear") and screen.contains("hamlet no. 1  1 gold")
+  expect not screen.contains(quit_question) and not player.app.is_asking()
+  app = copy player.app
+  expect player.confirm() == screen and player.app == app and not player.session.has_quit()
+}
+
+test "the header counts each kind of ribbon, best first" {
+  var player = Player.new()
+  expect player.press("{to_the_fork}  hjllk1l  1k").contains("SILVER")
+  _ = player.confirm()
+  expect player.follow_hints("gold").contains("village no. 1  1 gold  1 silver")
+}
+
+test "the cursor jumps a gap where no street goes, and stays put if no junction lies that way" {
+  var player = Player.new(:town, 6253)
+  start = player.press("")
+  expect player.press("j") == start
+  places = junctions(player.app.game.board.streets).sorted_by(place => (place.y, place.x))
+  [left, right] = places.filter(place => place.y == places[places.size - 1].y)
+    else panic("the bottom row has two junctions")
+  expect not player.app.game.board.streets.has(Street { from: left, to: right })
+  _ = player.press("hhj")
+  expect player.app.focus == :cursor(left)
+  across = player.press("l")
+  expect player.app.focus == :cursor(right) and player.press("l") == across
+}
+
+test "a city has houses and trees only if there's room for them, and all its junctions anyway" {
+  (rows, has_scenery) = each((22, false), (23, true))
+  var player = Player.new(:city)
+  player.session.resize((76, rows))
+  screen = player.press("")
+  for sight in ["|__|", `\/`, ".__."] { expect screen.contains(sight) == has_scenery }
+  expect screen.count("*") == 28
 }

@@ -74,8 +74,15 @@ fn run_across_a_city(terminal: net.Conn, edit screen: tui.Pane) {
   wait_for(terminal, edit screen, "snow takes back 1 street")
 }
 
+// This gives the program no terminal, and fails unless it exits with 0.
+fn ask_for_usage(command: exec.Command) {
+  usage = exec.output(command, timeout: 10s)
+  if not usage.contains("--size") or not usage.contains("--number") { panic("it printed {usage}") }
+}
+
 fn main() {
   program = Env.get("PROGRAM") else panic("PROGRAM isn't set")
+  ask_for_usage("{program} --help")
   with_game("{program}", (terminal, edit screen) => watch_a_city(terminal, edit screen))
   with_game(
     "{program} --size city --number 3",
