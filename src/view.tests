@@ -1,60 +1,12 @@
-// A Session runs the view with no terminal.
 import random
 import ./board { Move }
 import ./generate { Scale }
+import ./play/player { Player, from_the_fork, quit_question, to_the_fork }
+import ./play/reader { Reader, Seen }
 import ./puzzle { max_troupe }
-import ./reader { Reader, Seen }
 import ./sketch { at }
 import ./stray { stray_move }
 import ./town { Junction, Street, junctions }
-import ./traffic { Watch }
-
-// With no terminal, every frame is taken at once.
-with Traffic = Watch.new()
-
-type Player { app: App, session: ui.Session }
-
-fn Player.new(scale: Scale = :hamlet, number: u32 = 1) -> Player {
-  Player { app: App.new(scale, number), session: ui.Session.new((80, 24)) }
-}
-
-// Types the keys, and returns the text on the screen.
-fn Player.press(edit self, keys: Str) -> Text {
-  @session.send_keys(keys, uses_alt: false)
-  edit app = @app
-  frame = @session.render((edit provider) => with ui.View = edit provider { show(edit app) })
-  frame.text()
-}
-
-// Lets the time pass with the program idle, so that it wakes for each timer as the real one does.
-fn Player.wait(edit self, time: Duration) {
-  var left = time
-  while @session.next_timeout() is some(due) and due <= left {
-    @session.advance(due)
-    left -= due
-    _ = @press("")
-  }
-
-  @session.advance(left)
-}
-
-// Looks at the screen for a moment, and then presses Enter.
-fn Player.confirm(edit self) -> Text {
-  @wait(1s)
-  @press("\r")
-}
-
-// The first hamlet, where the cursor starts at C:
-//
-//     A-+ +
-//       | |
-//     C-B-+
-//     |   |
-//     +-+-+
-//
-// These keys place a dancer at A and walk them to B.
-const to_the_fork = "k lj"
-const from_the_fork = "  hjllk1lk"
 
 test "two dancers clear the first hamlet" {
   var player = Player.new()
@@ -359,8 +311,6 @@ test "leaving an unfinished game has to be confirmed" {
   expect player.confirm().contains(arrival) and player.app.game.past.is_empty()
 }
 
-const quit_question = "Nothing is saved"
-
 test "q quits at once if there's nothing to lose, or if the window is too small" {
   (keys, window) = each(
     ("", (80, 24)),
@@ -471,33 +421,6 @@ test "n passes over a town whose map looks the same, though its number still giv
 test "sizes and numbers go round" {
   var player = Player.new(:city, u32.max_value())
   expect player.press("ns").contains("hamlet no. 0")
-}
-
-// Types what a player would to make the move.
-fn Player.make(edit self, move: Move) {
-  match move {
-    :place(goal) => {
-      if @app.focus is :leader(_) { _ = @press(" ") }
-      var rng = random.new(0)
-      while @app.focus != :cursor(goal) { _ = @press(["h", "j", "k", "l"][rng.below(4)]) }
-      _ = @press(" ")
-    }
-    :walk(dancer, street) => {
-      here = @app.game.board.dancers[dancer]
-      there = @app.game.board.streets[street].far_end(here)
-      key = if there.x < here.x {
-        "h"
-      } else if there.x > here.x {
-        "l"
-      } else if there.y < here.y {
-        "k"
-      } else {
-        "j"
-      }
-
-      _ = @press("{dancer + 1}{key}")
-    }
-  }
 }
 
 test "a player who copies the sweeps wins gold in each size of town, and goes on to more cities" {
@@ -718,34 +641,6 @@ test "the largest troupe and the whole of a city fit the smallest window" {
     screen = player.press("")
     expect screen.contains("Puddle   green") and not screen.contains("…")
   }
-}
-
-// Presses i and Enter until the town is clear, and returns the last screen. Each hint has to name
-// that ribbon and the move that Enter then makes.
-fn Player.follow_hints(edit self, ribbon: Str) -> Text {
-  while not @app.game.board.is_clear() {
-    before = copy @app.game.board
-    hint = @press("i")
-    screen = @press("\r")
-    after = copy @app.game.board
-    :leader(dancer) = @app.focus else panic("nobody took the lead")
-    there = after.dancers[dancer]
-    deed = match before.dancers.get(dancer) {
-      none => "joins"
-      some(here) if there.x < here.x => "walks left"
-      some(here) if there.x > here.x => "walks right"
-      some(here) if there.y < here.y => "walks up"
-      some(here) if there.y > here.y => "walks down"
-      else => panic("the leader didn't move")
-    }
-
-    expect hint.contains("Hint for {ribbon}: {costumes[dancer].name} {deed}")
-    expect hint.contains("go back with") == (ribbon != "gold")
-    expect not hint.contains("…") and not screen.contains("Hint for")
-    for street, was_frozen in before.frozen { expect was_frozen or not after.frozen[street] }
-  }
-
-  @press("")
 }
 
 test "following the hints from the start wins gold" {

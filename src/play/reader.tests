@@ -1,5 +1,5 @@
 // Lets a test read the map off the screen, as a player would. It shares no code with the drawing.
-import ./town { Junction, Street, junctions }
+import ../town { Junction, Street, junctions }
 
 pub type Reader { streets: List<Street>, cells: Map<Junction, (Int, Int)> }
 
