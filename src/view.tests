@@ -3,6 +3,7 @@ import ./board { Move }
 import ./generate { Scale }
 import ./play/player { Player, from_the_fork, quit_question, to_the_fork }
 import ./play/reader { Reader, Seen }
+import ./play/way { Way }
 import ./puzzle { max_troupe }
 import ./sketch { at }
 import ./stray { stray_move }
@@ -478,26 +479,21 @@ fn Player.try_each_way(edit self, reader: Reader, dancer: Size) -> List<Street> 
   here = board.dancers[dancer]
   var marked = List<Street>()
   choices = @press("{dancer + 1}")
-  for (key, arrow, dx, dy) in [
-    ("h", "←", -1, 0),
-    ("j", "↓", 0, 1),
-    ("k", "↑", 0, -1),
-    ("l", "→", 1, 0),
-  ] {
-    goal = Junction { x: here.x + dx, y: here.y + dy }
+  for way in Way.all {
+    goal = way.step(here)
     walked = board.streets.find(Street { from: here, to: goal })
       else board.streets.find(Street { from: goal, to: here })
       else continue
     frozen = snow_after(board, dancer, walked, goal)
     warning = expected_looks(board.frozen, frozen)
     at_stake = warning.count(look => look is :at_stake)
-    expect choices.contains("{arrow} loses") == (at_stake > 0)
+    expect choices.contains("{way.sign} loses") == (at_stake > 0)
 
-    var screen = @press(key)
+    var screen = @press(way.letter)
     if at_stake > 0 {
       expect reader.looks(screen) == warning and reader.shows_leader(screen, dancer, here)
       expect screen.contains("takes back {at_stake} street")
-        and choices.contains("{arrow} loses {at_stake} street")
+        and choices.contains("{way.sign} loses {at_stake} street")
       for index, look in warning {
         if look is :at_stake { marked.push(board.streets[index]) }
       }
@@ -712,11 +708,15 @@ test "the map marks the move that Enter makes and the next street cleared, and h
     :leader(dancer) = player.app.focus else panic("nobody took the lead")
     (here, there) = (before.dancers.get(dancer), after.dancers[dancer])
     expect reader.joining_places(hinted) == if here is none { [there] } else { [] }
-    for (sign, dx, dy) in [('←', -1, 0), ('↓', 0, 1), ('↑', 0, -1), ('→', 1, 0)] {
-      from = Junction { x: there.x - dx, y: there.y - dy }
-      walked =
-        streets.filter(street => here == from and street.touches(from) and street.touches(there))
-      expect reader.streets_marked(hinted, sign) == walked
+    for way in Way.all {
+      walked = streets.filter(street => {
+        here is some(from)
+          and way.step(from) == there
+          and street.touches(from)
+          and street.touches(there)
+      })
+
+      expect reader.streets_marked(hinted, way.sign) == walked
     }
 
     ahead = reader.streets_marked(hinted, '•')
@@ -872,9 +872,6 @@ test "the hint's key is listed at the foot of the screen and on the help page" {
   expect player.press("").contains("i hint") and player.press("?").contains("ask for a hint")
 }
 
-// Each capital, and what a terminal sends for Shift with its arrow.
-const run_keys = [("H", "\x1b[1;2D"), ("J", "\x1b[1;2B"), ("K", "\x1b[1;2A"), ("L", "\x1b[1;2C")]
-
 test "a run goes to the end of the road, and u takes back one street" {
   var player = Player.new()
   screen = player.press("   j{each("L", "\x1b[1;2C")}")
@@ -951,8 +948,10 @@ test "nobody runs in a cleared town, the demonstration, the help page or a small
   _ = player.press("{to_the_fork}{keys}")
   player.session.resize(window)
   (screen, app) = (player.press(""), copy player.app)
-  for (capital, arrow) in run_keys {
-    for key in [capital, arrow] { expect player.press(key) == screen and player.app == app }
+  for way in Way.all {
+    for key in [way.capital, way.shifted_arrow] {
+      expect player.press(key) == screen and player.app == app
+    }
   }
 }
 
@@ -979,9 +978,9 @@ test "Enter walks just the street that a run stopped at, once that leak has been
 
 // A plain model of a run. It presses the key for one street until there's a reason to stop, and
 // returns the last screen.
-fn Player.walk_straight(edit self, key: Str, dx: Int, dy: Int) -> Text {
+fn Player.walk_straight(edit self, way: Way) -> Text {
   loop {
-    screen = @press(key)
+    screen = @press(way.letter)
     :leader(dancer) = @app.focus else return screen
     if screen.contains("Leak!") or screen.contains("RIBBON") { return screen }
     board = @app.game.board
@@ -990,7 +989,7 @@ fn Player.walk_straight(edit self, key: Str, dx: Int, dy: Int) -> Text {
       if other != dancer and place == here { return screen }
     }
 
-    next = at(here.x + dx, here.y + dy)
+    next = way.step(here)
     if not board.streets.any(street => street.touches(here) and street.touches(next)) {
       return screen
     }
@@ -1011,10 +1010,8 @@ test "a run leaves the same game and screen as walking its streets" (
   for _ in 0..20 {
     _ = runner.press(["", "", "\t", "\t", " ", "  ", "u", "r", "j", "l"][rng.below(10)])
     walker.app = runner.app
-    way = rng.below(4)
-    (capital, arrow) = run_keys[way]
-    (key, dx, dy) = [("h", -1, 0), ("j", 0, 1), ("k", 0, -1), ("l", 1, 0)][way]
-    expect runner.press([capital, arrow][rng.below(2)]) == walker.walk_straight(key, dx, dy)
+    way = Way.all[rng.below(4)]
+    expect runner.press([way.capital, way.shifted_arrow][rng.below(2)]) == walker.walk_straight(way)
     expect runner.app == walker.app
   }
 }

@@ -8,6 +8,7 @@ import ../costumes { costumes }
 import ../generate { Scale }
 import ../traffic { Traffic, Watch }
 import ../view
+import ./way { Way }
 
 // The smallest window that README.md allows.
 pub const min_columns = 76
@@ -73,23 +74,13 @@ pub fn Player.make(edit self, move: Move) {
     :place(goal) => {
       if @app.focus is :leader(_) { _ = @press(" ") }
       var rng = random.new(0)
-      while @app.focus != :cursor(goal) { _ = @press(["h", "j", "k", "l"][rng.below(4)]) }
+      while @app.focus != :cursor(goal) { _ = @press(Way.all[rng.below(4)].letter) }
       _ = @press(" ")
     }
     :walk(dancer, street) => {
       here = @app.game.board.dancers[dancer]
       there = @app.game.board.streets[street].far_end(here)
-      key = if there.x < here.x {
-        "h"
-      } else if there.x > here.x {
-        "l"
-      } else if there.y < here.y {
-        "k"
-      } else {
-        "j"
-      }
-
-      _ = @press("{dancer + 1}{key}")
+      _ = @press("{dancer + 1}{Way.between(here, there).letter}")
     }
   }
 }
@@ -106,11 +97,7 @@ pub fn Player.follow_hints(edit self, ribbon: Str) -> Text {
     there = after.dancers[dancer]
     deed = match before.dancers.get(dancer) {
       none => "joins"
-      some(here) if there.x < here.x => "walks left"
-      some(here) if there.x > here.x => "walks right"
-      some(here) if there.y < here.y => "walks up"
-      some(here) if there.y > here.y => "walks down"
-      else => panic("the leader didn't move")
+      some(here) => "walks {Way.between(here, there)}"
     }
 
     expect hint.contains("Hint for {ribbon}: {costumes[dancer].name} {deed}")
