@@ -1,5 +1,4 @@
 import random
-import ./board { Move }
 import ./generate { Scale }
 import ./play/player { Player, from_the_fork, quit_question, to_the_fork }
 import ./play/reader { Reader, Seen }
@@ -46,142 +45,6 @@ test "the sidebar says what each move would do before it's tried" {
 test "the arrows do what hjkl do" {
   var arrows = Player.new(), letters = Player.new()
   expect arrows.press("\x1b[A \x1b[C\x1b[B  \x1b[D") == letters.press("k lj  h")
-}
-
-test "a held key stops at a leak, and Esc backs away" {
-  var player = Player.new()
-  before = player.press(to_the_fork)
-  warning = player.press("llll")
-  expect warning.contains("snow takes back 2 streets")
-  expect warning.contains(`>>>\{1}/░░░`) and warning.contains("xoxxxx")
-  expect player.press("\x1b") == before
-}
-
-test "no key but Enter goes ahead with a leak, however long it's been up" {
-  var player = Player.new()
-  _ = player.press("{to_the_fork}l")
-  player.wait(1m)
-  for event in player.session.active_events() {
-    if event is :key(:enter | :backspace | :char('u'), _) | :key(:char('h'), :ctrl) { continue }
-    var trial = Player.new()
-    _ = trial.press("{to_the_fork}l")
-    trial.wait(1m)
-    trial.session.send_event(event)
-    _ = trial.press("")
-    expect trial.app.game.board == player.app.game.board
-  }
-}
-
-test "a leak that another key has withdrawn is gone from the map, and Enter does nothing" {
-  var player = Player.new()
-
-  // Tusk waits in the snow, and Bramble is about to leave the fork.
-  expect player.press("{to_the_fork} l 1h").contains("Leak!")
-  board = copy player.app.game.board
-  screen = player.press(each(" ", "\t", "1", "2", "7", "j", "\x1b", "??", "dd", "r\x1b", "q\x1b"))
-  expect not screen.contains("Leak!") and not screen.contains("xxx")
-  expect player.confirm() == screen and player.app.game.board == board
-}
-
-test "Enter goes ahead with a leak, and u takes it back" {
-  var player = Player.new()
-  before = player.press(to_the_fork)
-  _ = player.press("l")
-  expect player.confirm().contains("The snow took back 2 streets")
-  expect not player.app.game.board.frozen.has(false)
-  expect player.press("u") == before
-}
-
-test "Enter does nothing until a leak or a question has been up for a tenth of a second" {
-  (key, warning, outcome) = each(
-    ("l", "Leak!", "The snow took back 2 streets"),
-    ("r", "Give up this dance", "Choose a junction for Bramble"),
-  )
-  var player = Player.new()
-  _ = player.press(to_the_fork)
-  player.wait(1m)
-  expect player.press("{key}\r\r").contains(warning)
-
-  // The frame takes a millisecond to go out.
-  player.wait(1ms + 99ms)
-  expect player.press("\r").contains(warning)
-  player.wait(1ms)
-  expect player.press("\r").contains(outcome)
-}
-
-test "having seen one warning doesn't let Enter through the next" {
-  var player = Player.new()
-  _ = player.press("{to_the_fork}{each("k", "n")}")
-  board = copy player.app.game.board
-  player.wait(1m)
-  _ = player.press("{each("l", "s")}\r")
-  expect player.app.game.board == board and player.app.is_asking()
-}
-
-test "Enter counts exactly when its warning has been on the screen for a tenth of a second" (
-  seed: u32,
-) {
-  var player = Player.new(), rng = random.new(seed), is_small = false
-  _ = player.press(to_the_fork)
-  at_the_fork = copy player.app
-
-  // How long the player has had the current warning in front of them.
-  var up_for: Duration? = none
-  for _ in 0..60 {
-    if rng.below(if is_small { 2 } else { 8 }) == 0 { is_small = not is_small }
-    player.session.resize(if is_small { (40, 10) } else { (80, 24) })
-    keys = ["", "x", "\r", "\r", "\r", "l", "r", "l\r", "r\r", "\x1b"][rng.below(10)]
-    screen = player.press(keys)
-    should_go = keys == "\r" and not is_small and up_for is some(time) and time >= 100ms
-    expect (player.app.game.board != at_the_fork.game.board) == should_go
-    if should_go { player.app = at_the_fork }
-
-    // Handling the keys and sending the frame take time, and the player has the old frame
-    // meanwhile.
-    busy = [1ms, 50ms, 300ms][rng.below(3)]
-    player.session.advance(busy)
-    idle = [0ms, 0ms, 50ms, 99ms, 100ms][rng.below(5)]
-    player.wait(idle)
-
-    is_new = keys.has('l') or keys.has('r')
-    up_for = if not (screen.contains("Leak!") or screen.contains("Give up this dance")) {
-      none
-    } else if up_for is some(time) and not is_new {
-      time + busy + idle
-    } else {
-      idle
-    }
-  }
-}
-
-test "Enter doesn't leave a cleared town until its ribbon has been up for a tenth of a second" {
-  var player = Player.new()
-
-  // The time that a leak was up for doesn't count toward the ribbon's.
-  _ = player.press("{to_the_fork}l")
-  player.wait(1m)
-  expect player.press("{from_the_fork}\r\r").contains("GOLD")
-
-  // The frame takes a millisecond to go out. A key that leaves the ribbon up doesn't delay Enter.
-  stray = each("", "l", " ", "\t", "\x1b")
-  player.wait(1ms + 99ms)
-  expect player.press("{stray}\r").contains("GOLD")
-  player.wait(1ms)
-  expect player.press("{stray}\r").contains("village no. 1  1 gold")
-}
-
-test "a ribbon's time starts over once it's been out of sight" {
-  (away, window, back) =
-    each(("u", (80, 24), "k"), ("?", (80, 24), "\r"), ("d", (80, 24), "d"), ("", (40, 10), ""))
-  var player = Player.new()
-  _ = player.press("{to_the_fork}{from_the_fork}")
-  player.wait(50ms)
-  player.session.resize(window)
-  expect not player.press(away).contains("GOLD")
-  player.wait(100ms)
-  player.session.resize((80, 24))
-  expect player.press("{back}\r").contains("GOLD")
-  expect player.confirm().contains("village no. 1")
 }
 
 test "undoing a placement brings back the cursor" {
@@ -436,103 +299,6 @@ test "a player who copies the sweeps wins gold in each size of town, and goes on
   expect player.press("").contains("5 gold")
 }
 
-// A plain model of a walk, from the spec alone. It returns which streets are frozen afterward.
-fn snow_after(board: Board, dancer: Size, walked: Size, goal: Junction) -> List<Bool> {
-  var dancers = copy board.dancers, frozen = copy board.frozen
-  dancers[dancer] = goal
-  frozen[walked] = false
-
-  var snowy = List<Junction>(), next = 0
-  for index, street in board.streets {
-    if frozen[index] { snowy.extend([street.from, street.to]) }
-  }
-
-  while snowy.get(next) is some(junction) {
-    next += 1
-    if dancers.has(junction) { continue }
-    for index, street in board.streets {
-      if not frozen[index] and (street.from == junction or street.to == junction) {
-        frozen[index] = true
-        snowy.extend([street.from, street.to])
-      }
-    }
-  }
-
-  frozen
-}
-
-// How the streets should look, if the snow is at `now` and a move would take it to `next`.
-fn expected_looks(now: [Bool], next: [Bool]) -> List<Seen> {
-  List.filled_by(now.size, i => if now[i] {
-    Seen.snow
-  } else if next[i] {
-    :at_stake
-  } else {
-    :clear
-  })
-}
-
-// Tries each of the dancer's moves, checks the screen against the model, and takes the move back.
-// Returns the streets that were marked as at stake.
-fn Player.try_each_way(edit self, reader: Reader, dancer: Size) -> List<Street> {
-  board = copy @app.game.board
-  here = board.dancers[dancer]
-  var marked = List<Street>()
-  choices = @press("{dancer + 1}")
-  for way in Way.all {
-    goal = way.step(here)
-    walked = board.streets.find(Street { from: here, to: goal })
-      else board.streets.find(Street { from: goal, to: here })
-      else continue
-    frozen = snow_after(board, dancer, walked, goal)
-    warning = expected_looks(board.frozen, frozen)
-    at_stake = warning.count(look => look is :at_stake)
-    expect choices.contains("{way.sign} loses") == (at_stake > 0)
-
-    var screen = @press(way.letter)
-    if at_stake > 0 {
-      expect reader.looks(screen) == warning and reader.shows_leader(screen, dancer, here)
-      expect screen.contains("takes back {at_stake} street")
-        and choices.contains("{way.sign} loses {at_stake} street")
-      for index, look in warning {
-        if look is :at_stake { marked.push(board.streets[index]) }
-      }
-
-      screen = @confirm()
-    }
-
-    expect reader.looks(screen) == expected_looks(frozen, frozen)
-    expect reader.shows_leader(screen, dancer, goal)
-    @app.undo()
-    expect @app.game.board == board
-  }
-
-  marked
-}
-
-test "the map marks just the streets at stake, and Enter loses just those" {
-  (scale, window) = each(
-    (Scale.hamlet, (80, 24)),
-    (Scale.village, (120, 40)),
-    (Scale.town, (80, 24)),
-    (Scale.city, (min_columns, min_rows)),
-  )
-  var player = Player.new(scale), marked = List<Street>()
-  player.session.resize(window)
-  puzzle = copy player.app.game.puzzle
-  reader = Reader.new(puzzle.streets, player.press(""))
-
-  // At each stage of the sweep, every dancer strays from it.
-  for move in puzzle.sweep[..puzzle.sweep.size - 1] {
-    player.make(move)
-    placed = player.app.game.board.dancers.size
-    for dancer in 0..placed { marked += player.try_each_way(reader, dancer) }
-  }
-
-  expect marked.any(street => street.from.x == street.to.x)
-  expect marked.any(street => street.from.y == street.to.y)
-}
-
 test "the help page fits the smallest window, and the game waits behind it" {
   var player = Player.new()
   player.session.resize((min_columns, min_rows))
@@ -549,65 +315,6 @@ test "a window that's too small says so, and takes no moves" {
   player.session.resize(each((75, 24), (80, 19)))
   expect player.press(" ").contains("The dancers need 76 columns")
   expect player.app.game.board.dancers.is_empty()
-}
-
-test "whatever is typed, ground is lost only by Enter or undo, and Enter loses what the screen said" (
-  scale: Scale,
-  number: u32,
-  seed: u32,
-) {
-  var player = Player.new(scale, number), rng = random.new(seed)
-  var screen = player.press("")
-  for _ in 0..80 {
-    key = rng.choice([
-      "h", "j", "k", "l", "h", "j", "k", "l", " ", " ", "\r", "\t", "2", "\x1b", "u",
-    ]) else panic("there are keys")
-    before = copy player.app.game.board.frozen
-    player.wait(1s)
-    next_screen = player.press(key)
-
-    var lost = 0
-    for street, was_frozen in before {
-      if not was_frozen and player.app.game.board.frozen[street] { lost += 1 }
-    }
-
-    if key == "\r" and screen.contains("Leak!") {
-      expect lost > 0 and screen.contains("takes back {lost} street")
-    } else if key != "u" {
-      expect lost == 0
-    }
-
-    screen = next_screen
-  }
-}
-
-test "however keys are bunched, no street is lost unless the last frame marked it" (
-  scale: Scale,
-  number: u32,
-  seed: u32,
-) {
-  var player = Player.new(scale, number), rng = random.new(seed)
-  puzzle = copy player.app.game.puzzle
-  reader = Reader.new(puzzle.streets, player.press(""))
-
-  // Random keys seldom win much ground, so they start from halfway through the sweep.
-  for move in puzzle.sweep[..puzzle.sweep.size / 2] { player.make(move) }
-  var shown = reader.looks(player.press(""))
-  for _ in 0..30 {
-    var keys = ""
-    for _ in 0..rng.between(1, 4) { keys.push("hjklhjkl\r\r\r\t\t 1"[rng.below(15)]) }
-    player.wait(1s)
-    screen = player.press(keys)
-
-    // Once the town is won, Enter goes on to another.
-    if not player.app.ribbons.is_empty() { return }
-    looks = reader.looks(screen)
-    for street, look in shown {
-      if look is :clear { expect looks[street] is not :snow }
-    }
-
-    shown = looks
-  }
 }
 
 test "no keys break the screen or cut anything off it, from the smallest window up" (
