@@ -5,7 +5,6 @@ import ./play/reader { Reader, Seen }
 import ./play/way { Way }
 import ./puzzle { max_troupe }
 import ./sketch { at }
-import ./stray { stray_move }
 import ./town { Junction, Street, junctions }
 
 test "two dancers clear the first hamlet" {
@@ -346,239 +345,6 @@ test "the largest troupe and the whole of a city fit the smallest window" {
   }
 }
 
-test "following the hints from the start wins gold" {
-  (scale, number, streets, dancers) = each((Scale.hamlet, 1, 9, 2), (Scale.city, 3, 40, 5))
-  var player = Player.new(scale, u32(number))
-  player.session.resize((min_columns, min_rows))
-  reader = Reader.new(copy player.app.game.board.streets, player.press(""))
-  hint = player.press("i")
-  expect hint.contains("Hint for gold: Bramble joins") and not hint.contains("\{1}")
-  expect reader.joining_places(hint).size == 1 and reader.streets_marked(hint, '•').size == 1
-  expect player.app.game.board.dancers.is_empty()
-  screen = player.follow_hints("gold")
-  expect screen.contains("{streets} of {streets} streets clear")
-    and screen.contains("You used {dancers} dancers")
-    and screen.contains("1 gold")
-}
-
-// Expects the hint to have changed nothing on the map but cells of its own marks, which cover no
-// dancer and no cursor.
-fn expect_only_hint_marks(plain: Str, hinted: Str) {
-  (before, after) = (plain.lines(), hinted.lines())
-  for row in 0..before.size - 4 {
-    (was, now) = (before[row].char_list(), after[row].char_list())
-    expect now.size >= was.size
-    for column, sign in now {
-      if sign == (was.get(column) else ' ') { continue }
-
-      // A cottage's windows aren't a cursor.
-      covered = before[row].replace("|[]|", "|__|").char_list().get(column) else ' '
-      expect sign is '←' | '↑' | '→' | '↓' | '•' | '+'
-      expect covered is not '1'..='7' | '{' | '}' | '[' | ']' | '*' | 'o' | '┃'
-      expect sign == '+' or covered is not '░' | '━'
-    }
-  }
-}
-
-test "the map marks the move that Enter makes and the next street cleared, and hides nothing" (
-  scale: Scale,
-  number: u32,
-  seed: u32,
-) {
-  set_time_limit(120s)
-  var player = Player.new(scale, number), rng = random.new(seed)
-  player.session.resize(
-    (min_columns + rng.below(2) * rng.below(30), min_rows + rng.below(2) * rng.below(12))
-  )
-  streets = copy player.app.game.board.streets
-  reader = Reader.new(streets, player.press(""))
-  for _ in 0..rng.below(10) {
-    player.make(stray_move(player.app.game.board, edit rng))
-    if player.app.is_asking() { _ = player.confirm() }
-  }
-
-  var pointed_out = List<Street>()
-  while not player.app.game.board.is_clear() {
-    // The cursor or any leader may be next to the marks.
-    plain = player.press(["\x1b", "\x1b ", "\t"][rng.below(3)])
-    hinted = player.press("i")
-    expect_only_hint_marks(plain, hinted)
-    expect reader.looks(hinted) == reader.looks(plain)
-    if hinted.contains("sees no way") {
-      expect hinted.lines()[..hinted.lines().size - 4] == plain.lines()[..plain.lines().size - 4]
-      return
-    }
-
-    before = copy player.app.game.board
-    _ = player.press("\r")
-    after = copy player.app.game.board
-    :leader(dancer) = player.app.focus else panic("nobody took the lead")
-    (here, there) = (before.dancers.get(dancer), after.dancers[dancer])
-    expect reader.joining_places(hinted) == if here is none { [there] } else { [] }
-    for way in Way.all {
-      walked = streets.filter(street => {
-        here is some(from)
-          and way.step(from) == there
-          and street.touches(from)
-          and street.touches(there)
-      })
-
-      expect reader.streets_marked(hinted, way.sign) == walked
-    }
-
-    ahead = reader.streets_marked(hinted, '•')
-    if after.frozen == before.frozen {
-      expect ahead.size == 1 and hinted.contains("marked • next")
-      expect pointed_out.is_empty() or ahead == pointed_out
-    } else {
-      expect ahead.is_empty() and hinted.contains("and clears a street")
-      for street in pointed_out {
-        expect not after.frozen[streets.find(street) else panic("it's on the map")]
-      }
-    }
-
-    pointed_out = ahead
-  }
-}
-
-test "a poor start can still win gold, with no undos" {
-  var player = Player.new()
-  hint = player.press(" i")
-  expect hint.contains("Hint for gold: Bramble walks") and hint.contains("make that move.")
-  expect player.follow_hints("gold").contains("1 gold")
-}
-
-test "dancers who are apart in the snow can meet, and win gold with no undos" {
-  (scale, number, keys, clear, streets, dancers) = each(
-    (Scale.hamlet, 1, "  l ", 0, 9, 2),
-    (Scale.village, 1, "   l j ", 1, 15, 3),
-    (Scale.city, 3, "  l  l  j  j ", 0, 40, 5),
-  )
-  var player = Player.new(scale, u32(number))
-  player.session.resize((min_columns, min_rows))
-  hint = player.press("{keys}i")
-  expect hint.contains(" {clear} of {streets} streets clear") and not hint.contains("for gold.")
-  expect player.app.game.board.dancers.size == dancers and hint.contains("Hint for gold")
-  screen = player.follow_hints("gold")
-  expect screen.contains("{streets} of {streets} streets clear")
-    and screen.contains("You used {dancers} dancers")
-    and screen.contains("1 gold")
-}
-
-test "a whole troupe that's spread out can still win green, or gold with two undos" {
-  var player = Player.new()
-  hint = player.press("  l  l  j i")
-  expect Set.of(player.app.game.board.dancers).size == 4
-  expect hint.contains("Hint for green") and hint.contains("with 2 undos for gold")
-  expect player.follow_hints("green").contains("1 green")
-}
-
-test "a hint takes a leak away, and one u takes its move back" {
-  var player = Player.new()
-  expect player.press("llk j").contains("1 of 9 streets clear")
-  game = copy player.app.game
-  expect player.press("j").contains("Leak!")
-  player.wait(1s)
-  hint = player.press("i")
-  expect hint.contains("Hint for gold") and not hint.contains("Leak!") and not hint.contains("xxx")
-  expect player.press("\r").contains("1 of 9 streets clear") and player.app.game != game
-  _ = player.press("u")
-  expect player.app.game == game and game.board.dancers == [Junction { x: 3, y: 1 }]
-  _ = player.press("i\x1b")
-  expect not player.confirm().contains("Hint for") and player.app.game == game
-}
-
-test "a hint takes a question away" {
-  var player = Player.new()
-  _ = player.press("{to_the_fork}{each("r", "n", "s", "q")}")
-  player.wait(1s)
-  expect not player.press("i").contains("Esc to stay")
-  expect player.confirm().contains("hamlet no. 1") and player.app.game.past.size == 4
-}
-
-test "a hint counts down the undos for gold" {
-  var player = Player.new(:village)
-  expect player.press("   l  lj2j").contains("4 of 15 streets clear")
-  expect player.app.game.board.dancers.size == 3
-  first = player.press("i")
-  expect first.contains("Hint for silver") and first.contains("with 3 undos for gold")
-  second = player.press("uui")
-  expect second.contains("Hint for silver") and second.contains("with 1 undo for gold")
-  third = player.press("ui")
-  expect third.contains("Hint for gold") and third.contains("make that move.")
-}
-
-test "hints for silver bring out no more dancers than that allows" {
-  var player = Player.new()
-  hint = player.press("   l1jllk  i")
-  expect hint.contains("5 of 9 streets clear") and player.app.game.board.dancers.size == 3
-  expect hint.contains("Hint for silver") and hint.contains("with 7 undos for gold")
-  expect player.follow_hints("silver").contains("1 silver")
-  expect player.app.game.board.dancers.size == 3
-}
-
-test "a hint that sees no way offers no move" {
-  var player = Player.new(:village, 3)
-  player.session.resize((min_columns, min_rows))
-  green = player.press("   1j  hk1l  1k  i")
-  expect green.contains("5 of 15 streets clear") and player.app.game.board.dancers.size == 5
-  expect green.contains("Hint for green") and green.contains("with 8 undos for gold")
-  walked = player.press("l")
-  expect walked.contains("6 of 15 streets clear") and walked.contains("Old Horn is ready")
-  stuck = player.press("i")
-  expect stuck.contains("sees no way") and stuck.contains("with 9 undos for gold")
-  expect stuck.lines()[..min_rows - 4] == walked.lines()[..min_rows - 4]
-  expect not stuck.contains("Enter") and not stuck.contains("…")
-  app = copy player.app
-  expect player.confirm() == stuck and player.app == app
-}
-
-test "two Enters on the last hint leave the ribbon on the screen" {
-  var player = Player.new()
-  _ = player.press("i")
-  while player.app.hint?.offer is some(offer) and offer.moves.size > 1 { _ = player.press("\ri") }
-  player.wait(1s)
-  won = player.press("\r\r")
-  expect won.contains("GOLD") and player.press("i") == won
-  player.wait(200ms)
-  expect player.press("{each("", "i")}\r").contains("village no. 1  1 gold")
-}
-
-test "any other key withdraws a hint, and does what it would have done without one" {
-  start = each("", to_the_fork, "{to_the_fork} ", "{to_the_fork}  h", "{to_the_fork}l")
-  var asker = Player.new(), other = Player.new()
-  _ = asker.press("{start}i")
-  _ = other.press(start)
-  (with_hint, without) = (copy asker.app, copy other.app)
-  expect with_hint.game.board == without.game.board and with_hint.game.past == without.game.past
-  for key in "hjklHJKL \t127\x1bu\x7fd?rnsq".chars {
-    (asker.app, other.app) = (with_hint, without)
-    expect asker.press("{key}") == other.press("{key}") and asker.app == other.app
-  }
-}
-
-test "the same board gives the same hint, wherever the focus is and however often it's asked" {
-  var first = Player.new(:town), second = Player.new(:town)
-  _ = first.press("   i")
-  _ = second.press("   i\ru1 ii")
-  expect first.app.hint is not none and first.app.hint == second.app.hint
-}
-
-test "i does nothing on the help page or in a window that's too small" {
-  (keys, window) = each(("?", (80, 24)), ("l", (40, 10)))
-  var player = Player.new()
-  _ = player.press("{to_the_fork}{keys}")
-  player.session.resize(window)
-  (screen, app) = (player.press(""), copy player.app)
-  expect player.press("i") == screen and player.app == app
-}
-
-test "the hint's key is listed at the foot of the screen and on the help page" {
-  var player = Player.new()
-  player.session.resize((min_columns, min_rows))
-  expect player.press("").contains("i hint") and player.press("?").contains("ask for a hint")
-}
-
 test "a run goes to the end of the road, and u takes back one street" {
   var player = Player.new()
   screen = player.press("   j{each("L", "\x1b[1;2C")}")
@@ -755,12 +521,6 @@ test "the first town of each size has a demonstration of a known length" {
   (scale, moves) = each((Scale.hamlet, 13), (Scale.village, 28), (Scale.town, 44), (Scale.city, 67))
   var player = Player.new(scale)
   expect player.press("d").contains("move 0 of {moves}\n")
-}
-
-test "the hints win gold in the first town of each size in a known number of moves" {
-  (scale, moves) = each((Scale.hamlet, 13), (Scale.village, 26), (Scale.town, 41), (Scale.city, 66))
-  var player = Player.new(scale)
-  expect player.follow_hints("gold").contains("1 gold") and player.app.game.past.size == moves
 }
 
 test "each question takes the place of the last, and Enter answers only the one that's up" {
