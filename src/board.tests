@@ -1,10 +1,4 @@
-import ./sketch { at, fork, lane, ring, streets_of }
-
-fn board_after(drawing: Str, moves: [Move]) -> Board {
-  var board = Board.new(streets_of(drawing), 2)
-  for move in moves { board = board.after(move) }
-  board
-}
+import ./sketch { at, board_after, fork, lane, ring }
 
 test "one dancer clears a lane from its end" {
   expect not board_after(lane, [:place(at(0, 0)), :walk(0, 0), :walk(0, 1)]).is_clear()

@@ -2,12 +2,11 @@ import random
 import ./board { Move }
 import ./generate { Scale }
 import ./puzzle { Puzzle }
-import ./sketch { at, fork, lane, streets_of }
+import ./sketch { at, board_after, fork, lane }
 import ./stray { allowed_moves, scattered, stray_move }
 
 fn has_finish(drawing: Str, moves: [Move], limit: Size) -> Bool {
-  var board = Board.new(streets_of(drawing), 7)
-  for move in moves { board = board.after(move) }
+  board = board_after(drawing, moves, troupe: 7)
   var search = Search.new(board.streets, limit)
   search.can_finish(board)
 }
@@ -58,10 +57,7 @@ fn with_two_guards() -> Board {
         | |
         +-+
     """
-  var board = Board.new(streets_of(drawing), 5)
-  moves: List<Move> = [:place(at(2, 0)), :walk(0, 2), :place(at(0, 1)), :walk(1, 3)]
-  for move in moves { board = board.after(move) }
-  board
+  board_after(drawing, [:place(at(2, 0)), :walk(0, 2), :place(at(0, 1)), :walk(1, 3)], troupe: 5)
 }
 
 test "strays can meet though one has to pass a guard, and so clears a street on the way" {

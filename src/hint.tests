@@ -2,8 +2,7 @@ import random { Rng }
 import ./generate { Scale }
 import ./puzzle { Puzzle }
 import ./sketch { at, fork, lane, streets_of }
-import ./stray { stray_move }
-import ./town { junctions }
+import ./stray { placements, stray_move }
 
 fn Game.make(edit self, move: Move) {
   @attempt(move)
@@ -27,11 +26,8 @@ fn stray_game(scale: Scale, number: u32, edit rng: Rng) -> Game {
     if game.board.is_clear() { game.undo() }
   }
 
-  places = junctions(puzzle.streets)
-  for _ in game.board.dancers.size..rng.below(2) * rng.between(2, puzzle.troupe) {
-    game.make(:place(places[rng.below(places.size)]))
-  }
-
+  total = rng.below(2) * rng.between(2, puzzle.troupe)
+  for move in placements(game.board, total, edit rng) { game.make(move) }
   game
 }
 

@@ -2,13 +2,12 @@ import random
 import ./board { Move }
 import ./generate { Scale }
 import ./puzzle { Puzzle }
-import ./sketch { at, fork, ring, streets_of }
+import ./sketch { at, board_after, fork, ring, streets_of }
 import ./town { look_alike }
 
 fn picture(moves: [Move], marks: Marks) -> Text {
-  var board = Board.new(streets_of(fork), 4), frame = Frame.new((23, 3))
-  for move in moves { board = board.after(move) }
-  draw(edit frame, board, marks)
+  var frame = Frame.new((23, 3))
+  draw(edit frame, board_after(fork, moves, troupe: 4), marks)
   frame.text().lines().map(line => "|{line}".trim_end().replace("\\", "/")).join("\n")
 }
 

@@ -1,4 +1,5 @@
-// Lets a test draw its town.
+// Lets a test draw its town, and make moves in it.
+import ./board { Board, Move }
 import ./town { Junction, Street }
 
 pub fn at(x: Int, y: Int) -> Junction { Junction { x, y } }
@@ -16,6 +17,12 @@ pub fn streets_of(drawing: Str) -> List<Street> {
   }
 
   streets
+}
+
+pub fn board_after(drawing: Str, moves: [Move], troupe: Size = 2) -> Board {
+  var board = Board.new(streets_of(drawing), troupe)
+  for move in moves { board = board.after(move) }
+  board
 }
 
 // Draws streets that run east or south, as `streets_of` reads them.

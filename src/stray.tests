@@ -31,10 +31,17 @@ pub fn stray_move(board: Board, edit rng: Rng) -> Move {
 pub fn scattered(puzzle: Puzzle, edit rng: Rng) -> Board {
   var board = puzzle.start()
   for _ in 0..rng.below(2) * rng.below(8) { board = board.after(stray_move(board, edit rng)) }
-  places = junctions(puzzle.streets)
-  for _ in board.dancers.size..rng.between(2, puzzle.troupe) {
-    board = board.after(:place(places[rng.below(places.size)]))
+  for move in placements(board, rng.between(2, puzzle.troupe), edit rng) {
+    board = board.after(move)
   }
 
   board
+}
+
+// Returns moves that place dancers at random, until the map has at least `total` on it.
+pub fn placements(board: Board, total: Int, edit rng: Rng) -> List<Move> {
+  places = junctions(board.streets)
+  var moves = List<Move>()
+  for _ in board.dancers.size..total { moves.push(:place(places[rng.below(places.size)])) }
+  moves
 }

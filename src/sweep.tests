@@ -1,5 +1,6 @@
 import random
 import ./sketch { at, fork, lane, ring, streets_of }
+import ./stray { allowed_moves }
 
 // Plays the sweep, and returns how many dancers it took.
 fn dancers_in_sweep(streets: [Street]) -> Size {
@@ -19,12 +20,7 @@ fn can_be_won(streets: [Street], troupe: Size) -> Bool {
   var seen = Set<(List<(Int, Int)>, List<Bool>)>()
   while waiting.pop() is some(board) {
     if board.is_clear() { return true }
-    var moves: List<Move> = junctions(streets).map(junction => Move.place(junction))
-    for dancer in 0..board.dancers.size {
-      for street in 0..streets.size { moves.push(:walk(dancer, street)) }
-    }
-
-    for move in moves.filter(move => board.allows(move)) {
+    for move in allowed_moves(board) {
       next = board.after(move)
       position = (next.dancers.map(dancer => (dancer.x, dancer.y)).sorted(), next.frozen)
       if not seen.has(position) {
