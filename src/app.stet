@@ -410,7 +410,7 @@ pub fn App.confirm(edit self, now: Duration) {
   // Enter only quits in answer to that very question.
   claim if not old @has_quit { @has_quit == (old @question == :quit and has_looked) }
 
-  // A stray Enter does no harm.
+  // With nothing on offer, Enter does no harm.
   claim if not (old self).is_asking()
       and not (old @game.board).is_clear()
       and old @hint?.offer is none {

@@ -1,9 +1,9 @@
 import random
+import ./bad_play { allowed_moves, bad_move, scattered }
 import ./board { Move }
 import ./generate { Scale }
 import ./puzzle { Puzzle }
 import ./sketch { at, board_after, fork, lane }
-import ./stray { allowed_moves, scattered, stray_move }
 
 fn has_finish(drawing: Str, moves: [Move], limit: Size) -> Bool {
   board = board_after(drawing, moves, troupe: 7)
@@ -150,11 +150,11 @@ test "the search finds a finish exactly when trying every game does" (number: u3
   var board = Board.new(puzzle.streets, limit), search = Search.new(puzzle.streets, limit)
   for _ in 0..12 {
     expect search.can_finish(board) == model_has_finish(board, limit)
-    board = board.after(stray_move(board, edit rng))
+    board = board.after(bad_move(board, edit rng))
   }
 }
 
-test "so it does with dancers placed at random, around any ground that's held" (
+test "the search agrees with trying every game when dancers are placed at random" (
   number: u32,
   seed: u32,
 ) {
@@ -167,7 +167,7 @@ test "so it does with dancers placed at random, around any ground that's held" (
   expect search.can_finish(board) == model_has_finish(board, limit)
 }
 
-test "so it does with two more dancers anywhere around two guards" {
+test "the search agrees with trying every game with two more dancers anywhere around two guards" {
   var board = with_two_guards()
   places = junctions(board.streets)
   for _ in 0..2 { board = board.after(:place(places[each(0..places.size)])) }
@@ -185,7 +185,7 @@ test "wherever there's a finish, taking the first move again and again clears th
   puzzle = Puzzle.numbered(scale, number)
   limit = rng.between(puzzle.par, puzzle.troupe)
   var board = Board.new(puzzle.streets, limit)
-  for _ in 0..rng.below(12) { board = board.after(stray_move(board, edit rng)) }
+  for _ in 0..rng.below(12) { board = board.after(bad_move(board, edit rng)) }
   if rng.below(2) == 0 { board = scattered(puzzle, edit rng) }
   expect_first_moves_finish(board, limit)
 }

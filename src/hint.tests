@@ -1,8 +1,8 @@
 import random { Rng }
+import ./bad_play { bad_move, placements }
 import ./generate { Scale }
 import ./puzzle { Puzzle }
 import ./sketch { at, fork, lane, streets_of }
-import ./stray { placements, stray_move }
 
 fn Game.make(edit self, move: Move) {
   @attempt(move)
@@ -15,14 +15,14 @@ fn game_after(drawing: Str, moves: [Move]) -> Game {
   game
 }
 
-// A game that follows the sweep for a while, and then strays, and may scatter more dancers. It
-// stops short of clearing the town.
-fn stray_game(scale: Scale, number: u32, edit rng: Rng) -> Game {
+// A game that follows the sweep for a while, and then makes bad moves, and may scatter more
+// dancers. It stops short of clearing the town.
+fn badly_played_game(scale: Scale, number: u32, edit rng: Rng) -> Game {
   puzzle = Puzzle.numbered(scale, number)
   var game = Game.new(puzzle)
   for move in puzzle.sweep[..rng.below(2) * rng.below(puzzle.sweep.size)] { game.make(move) }
   for _ in 0..rng.below([5, 25][rng.below(2)]) {
-    game.make(stray_move(game.board, edit rng))
+    game.make(bad_move(game.board, edit rng))
     if game.board.is_clear() { game.undo() }
   }
 
@@ -62,17 +62,17 @@ test "following the hints wins their ribbon, loses no ground, and clears what th
   seed: u32,
 ) {
   var rng = random.new(seed)
-  _ = follow_hints(stray_game(scale, number, edit rng))
+  _ = ribbon_won_by_hints(badly_played_game(scale, number, edit rng))
 }
 
-test "they clear what they point out even if a better ribbon comes into reach on the way" {
+test "the hints clear what they point out even if a better ribbon comes into reach on the way" {
   var game = Game.new(Puzzle.numbered(:town, 6253))
   for place in [at(5, 1), at(4, 0), at(2, 2), at(5, 2)] { game.make(:place(place)) }
-  expect Hint.new(game).offer?.ribbon == :silver and follow_hints(game) == :gold
+  expect Hint.new(game).offer?.ribbon == :silver and ribbon_won_by_hints(game) == :gold
 }
 
 // Checks each hint against those that come after it, and returns the ribbon that they win.
-fn follow_hints(take game: Game) -> Ribbon? {
+fn ribbon_won_by_hints(take game: Game) -> Ribbon? {
   var named = (try Hint.new(game).offer).ribbon, pointed_out: Size? = none
   while not game.board.is_clear() {
     offer = Hint.new(game).offer else panic("the hints gave out")
@@ -102,7 +102,7 @@ test "a hint says gold after just as many undos as it gave, and not before" (
   seed: u32,
 ) {
   var rng = random.new(seed)
-  var game = stray_game(scale, number, edit rng)
+  var game = badly_played_game(scale, number, edit rng)
   for left in reverse 0..=Hint.new(game).undos_for_gold {
     hint = Hint.new(game)
     expect hint.undos_for_gold == left and (hint.offer?.ribbon == :gold) == (left == 0)

@@ -54,7 +54,7 @@ test "the first hamlet and the first city are as they've always been" {
     """
 }
 
-test "so is a hamlet that has the same map as the one before" {
+test "a hamlet that has the same map as the one before is as it's always been" {
   expect portrait(:hamlet, 227) == """
     Bellstow, par 2 of 4
       +-+-+
@@ -65,7 +65,7 @@ test "so is a hamlet that has the same map as the one before" {
     """
 }
 
-test "so are the first and last fifty towns of each size" {
+test "the first and last fifty towns of each size are as they've always been" {
   (scale, digest) = each(
     (Scale.hamlet, "a658096369ea4287"),
     (Scale.village, "2b754d4598e48d19"),

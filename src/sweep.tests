@@ -1,6 +1,6 @@
 import random
+import ./bad_play { allowed_moves }
 import ./sketch { at, fork, lane, ring, streets_of }
-import ./stray { allowed_moves }
 
 // Plays the sweep, and returns how many dancers it took.
 fn dancers_in_sweep(streets: [Street]) -> Size {

@@ -1,8 +1,8 @@
 // What a hint shows, and what the keys do while it's up. The search has its own tests in
 // finish.tests, and the hint's promises have theirs in hint.tests.
 import random
+import ../bad_play { bad_move }
 import ../generate { Scale }
-import ../stray { stray_move }
 import ../town { Junction, Street }
 import ./player { Player, min_columns, min_rows, to_the_fork }
 import ./reader { Reader }
@@ -137,7 +137,7 @@ test "the map marks the move that Enter makes and the next street cleared, and h
   streets = copy player.app.game.board.streets
   reader = Reader.new(streets, player.press(""))
   for _ in 0..rng.below(10) {
-    player.make(stray_move(player.app.game.board, edit rng))
+    player.make(bad_move(player.app.game.board, edit rng))
     if player.app.is_asking() { _ = player.confirm() }
   }
 

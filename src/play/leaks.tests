@@ -137,7 +137,7 @@ test "the map marks just the streets at stake, and Enter loses just those" {
   puzzle = copy player.app.game.puzzle
   reader = Reader.new(puzzle.streets, player.press(""))
 
-  // At each stage of the sweep, every dancer strays from it.
+  // At each stage of the sweep, every dancer tries each of their moves.
   for move in puzzle.sweep[..puzzle.sweep.size - 1] {
     player.make(move)
     placed = player.app.game.board.dancers.size

@@ -8,7 +8,7 @@ test "two dancers clear the first hamlet" {
   expect player.press(to_the_fork).contains(`\{1}/`)
   expect player.press(from_the_fork).contains("Spring has come to Little Crocusthorpe!")
 
-  // The finished dance can't be spoiled by a stray key.
+  // The finished dance can't be spoiled by more keys.
   won = copy player.app.game
   _ = player.press("hjkl  ")
   expect player.app.game == won

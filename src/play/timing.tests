@@ -74,11 +74,11 @@ test "Enter doesn't leave a cleared town until its ribbon has been up for a tent
   expect player.press("{from_the_fork}\r\r").contains("GOLD")
 
   // The frame takes a millisecond to go out. A key that leaves the ribbon up doesn't delay Enter.
-  stray = each("", "l", " ", "\t", "\x1b")
+  key = each("", "l", " ", "\t", "\x1b")
   player.wait(1ms + 99ms)
-  expect player.press("{stray}\r").contains("GOLD")
+  expect player.press("{key}\r").contains("GOLD")
   player.wait(1ms)
-  expect player.press("{stray}\r").contains("village no. 1  1 gold")
+  expect player.press("{key}\r").contains("village no. 1  1 gold")
 }
 
 test "a ribbon's time starts over once it's been out of sight" {

@@ -14,7 +14,7 @@ pub fn allowed_moves(board: Board) -> List<Move> {
 }
 
 // Picks a move at random. It's mostly a walk and seldom leaks, so that some ground gets held.
-pub fn stray_move(board: Board, edit rng: Rng) -> Move {
+pub fn bad_move(board: Board, edit rng: Rng) -> Move {
   moves = allowed_moves(board)
   loop {
     move = moves[rng.below(moves.size)]
@@ -30,7 +30,7 @@ pub fn stray_move(board: Board, edit rng: Rng) -> Move {
 // Places some of the troupe at random, after a few bad moves or none.
 pub fn scattered(puzzle: Puzzle, edit rng: Rng) -> Board {
   var board = puzzle.start()
-  for _ in 0..rng.below(2) * rng.below(8) { board = board.after(stray_move(board, edit rng)) }
+  for _ in 0..rng.below(2) * rng.below(8) { board = board.after(bad_move(board, edit rng)) }
   for move in placements(board, rng.between(2, puzzle.troupe), edit rng) {
     board = board.after(move)
   }
