@@ -96,17 +96,42 @@ test "Enter goes ahead with a leak that's been drawn" {
   expect main() == 0 and Stdout.out.contains("Leak!") and Stdout.out.contains("took")
 }
 
-// A terminal that takes this long over each frame.
-type SlowTerminal { delay: Duration }
+// A terminal that takes `delay` over each frame, and takes no output during each of its stops, as
+// after tcflow. They're in order, and are counted from `start`. It stamps each frame as it takes
+// it, with a bell and the milliseconds.
+type SlowTerminal { start: MonotonicTime, delay: Duration, stops: List<(Duration, Duration)> }
+
+fn SlowTerminal.new(delay: Duration = 0ms, stops: [(Duration, Duration)] = []) -> SlowTerminal {
+  SlowTerminal { start: Clock.monotonic(), delay, stops }
+}
 
 SlowTerminal is Stdout {
   fn write(self, data: [u8]) { Stdout.write(data) }
   fn flush(self) -> Stdout.flush { Stdout.flush() }
 
   fn write_unbuffered(self, data: [u8], more_ms: Int) -> Stdout.write_unbuffered {
-    _ = tasks.sleep(@delay)
+    if @delay > 0ms { _ = tasks.sleep(@delay) }
+    for (from, until) in @stops {
+      now = Clock.monotonic() - @start
+      if from <= now < until { _ = tasks.sleep(until - now) }
+    }
+
+    Stdout.write("\x07{(Clock.monotonic() - @start).ms()} ")
     Stdout.write_unbuffered(data, more_ms)
   }
+}
+
+// Returns when a SlowTerminal first had that text on its screen. A frame leaves out the letters
+// that stay the same, so they're played on a terminal emulator.
+fn time_taken(text: Str) -> Duration? {
+  var screen = tui.Pane.new(80, 24, 0)
+  for stamped in Stdout.out.split('\x07') {
+    (stamp, frame) = stamped.cut(' ')
+    _ = screen.push(frame else continue)
+    if screen.frame(0).text().contains(text) { return (try stamp.to_int()) * 1ms }
+  }
+
+  none
 }
 
 test "nothing is lost if Enter is typed while a leak is still being drawn" {
@@ -116,7 +141,7 @@ test "nothing is lost if Enter is typed while a leak is still being drawn" {
   Stdin.after(2s, "l")
   Stdin.after(2200ms, "\r")
   quit_after(4s)
-  with Stdout = SlowTerminal { delay: 300ms } { expect main() == 0 }
+  with Stdout = SlowTerminal(delay: 300ms) { expect main() == 0 }
   expect Stdout.out.contains("Leak!") and not Stdout.out.contains("took")
 }
 
@@ -127,30 +152,8 @@ test "a ribbon isn't skipped by an Enter that's typed while it's still being dra
   Stdin.after(2s, "k\r")
   Stdin.after(2200ms, "\r")
   quit_after(4s)
-  with Stdout = StoppedTerminal { start: Clock.monotonic(), stops: [] } {
-    with Stdout = SlowTerminal { delay: 300ms } { expect main() == 0 }
-  }
-
+  with Stdout = SlowTerminal(delay: 300ms) { expect main() == 0 }
   expect time_taken("GOLD") is not none and time_taken("village") is none
-}
-
-// A terminal that takes no output during each of its stops, as after tcflow. They're in order, and
-// are counted from `start`. It stamps each frame as it takes it, with a bell and the milliseconds.
-type StoppedTerminal { start: MonotonicTime, stops: List<(Duration, Duration)> }
-
-StoppedTerminal is Stdout {
-  fn write(self, data: [u8]) { Stdout.write(data) }
-  fn flush(self) -> Stdout.flush { Stdout.flush() }
-
-  fn write_unbuffered(self, data: [u8], more_ms: Int) -> Stdout.write_unbuffered {
-    for (from, until) in @stops {
-      now = Clock.monotonic() - @start
-      if from <= now < until { _ = tasks.sleep(until - now) }
-    }
-
-    Stdout.write("\x07{(Clock.monotonic() - @start).ms()} ")
-    Stdout.write_unbuffered(data, more_ms)
-  }
 }
 
 test "an Enter is dropped while the terminal's output is stopped, and works once it's resumed" {
@@ -163,24 +166,8 @@ test "an Enter is dropped while the terminal's output is stopped, and works once
   presses_again = each(false, true)
   if presses_again { Stdin.after(4200ms, "\r") }
   quit_after(5s)
-  with Stdout = StoppedTerminal { start: Clock.monotonic(), stops: [(1900ms, 4s)] } {
-    expect main() == 0
-  }
-
+  with Stdout = SlowTerminal(stops: [(1900ms, 4s)]) { expect main() == 0 }
   expect Stdout.out.contains("Leak!") and Stdout.out.contains("took") == presses_again
-}
-
-// Returns when a StoppedTerminal first had that text on its screen. A frame leaves out the letters
-// that stay the same, so they're played on a terminal emulator.
-fn time_taken(text: Str) -> Duration? {
-  var screen = tui.Pane.new(80, 24, 0)
-  for stamped in Stdout.out.split('\x07') {
-    (stamp, frame) = stamped.cut(' ')
-    _ = screen.push(frame else continue)
-    if screen.frame(0).text().contains(text) { return (try stamp.to_int()) * 1ms }
-  }
-
-  none
 }
 
 // Returns a time that's often near one that matters, and may be far longer than any timer waits.
@@ -220,7 +207,7 @@ test "whenever the output stops, Enter counts just when its warning has been tak
   }
 
   Stdin.after(max(time, pressed_at) + 1s, "\x03")
-  with Stdout = StoppedTerminal { start: Clock.monotonic(), stops } { expect main() == 130 }
+  with Stdout = SlowTerminal(stops: stops) { expect main() == 130 }
 
   // The game may take a few milliseconds to notice that the frame is out.
   taken_at = time_taken(warning) else panic("the warning never reached the terminal")
