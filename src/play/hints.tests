@@ -1,9 +1,13 @@
 // What a hint shows, and what the keys do while it's up. The search has its own tests in
 // finish.tests, and the hint's promises have theirs in hint.tests.
-import random
+import random { Rng }
+import ../app { App }
 import ../bad_play { bad_move }
+import ../board { Move }
 import ../generate { Scale }
-import ../town { Junction, Street }
+import ../hint { best_offer }
+import ../puzzle { Puzzle }
+import ../town { Junction, Street, junctions }
 import ./player { Player, min_columns, min_rows, to_the_fork }
 import ./reader { Reader }
 import ./way { Way }
@@ -124,23 +128,9 @@ fn expect_only_hint_marks(plain: Str, hinted: Str) {
   }
 }
 
-test "the map marks the move that Enter makes and the next street cleared, and hides nothing" (
-  scale: Scale,
-  number: u32,
-  seed: u32,
-) {
-  set_time_limit(120s)
-  var player = Player.new(scale, number), rng = random.new(seed)
-  player.session.resize(
-    (min_columns + rng.below(2) * rng.below(30), min_rows + rng.below(2) * rng.below(12))
-  )
+// Follows the hints until the town is clear or one sees no way, and checks the marks of each.
+fn expect_hints_are_marked(edit player: Player, reader: Reader, edit rng: Rng) {
   streets = copy player.app.game.board.streets
-  reader = Reader.new(streets, player.press(""))
-  for _ in 0..rng.below(10) {
-    player.make(bad_move(player.app.game.board, edit rng))
-    if player.app.is_asking() { _ = player.confirm() }
-  }
-
   var pointed_out = List<Street>()
   while not player.app.game.board.is_clear() {
     // The cursor or any leader may be next to the marks.
@@ -183,6 +173,48 @@ test "the map marks the move that Enter makes and the next street cleared, and h
 
     pointed_out = ahead
   }
+}
+
+// Looks for a way to place the whole troupe that leaves a hint with no finish. It tries the
+// junctions that have the fewest streets, where dancers are often stuck.
+fn hopeless_start(puzzle: Puzzle, edit rng: Rng) -> List<Move>? {
+  places = junctions(puzzle.streets)
+    .sorted_by(place => puzzle.streets.count(street => street.touches(place)))
+  for _ in 0..12 {
+    moves = List.filled_by(puzzle.troupe, _ => Move.place(places[rng.below(puzzle.troupe)]))
+    var board = puzzle.start()
+    for move in moves { board = board.after(move) }
+    if best_offer(board, puzzle.par) is none { return moves }
+  }
+
+  none
+}
+
+test "the map marks the move that Enter makes and the next street cleared, and hides nothing" (
+  scale: Scale,
+  number: u32,
+  seed: u32,
+) {
+  set_time_limit(120s)
+  var player = Player.new(scale, number), rng = random.new(seed)
+  player.session.resize(
+    (min_columns + rng.below(2) * rng.below(30), min_rows + rng.below(2) * rng.below(12))
+  )
+  reader = Reader.new(copy player.app.game.board.streets, player.press(""))
+  for _ in 0..rng.below(10) {
+    player.make(bad_move(player.app.game.board, edit rng))
+    if player.app.is_asking() { _ = player.confirm() }
+  }
+
+  expect_hints_are_marked(edit player, reader, edit rng)
+
+  // Such play almost never leaves a hint with no way, so this starts again and looks for a board
+  // that does. It finds one in some of the larger towns.
+  moves = hopeless_start(player.app.game.puzzle, edit rng) else return
+  player.app = App.new(scale, number)
+  for move in moves { player.make(move) }
+  expect_hints_are_marked(edit player, reader, edit rng)
+  expect player.press("").contains("sees no way")
 }
 
 test "a hint takes a leak away, and one u takes its move back" {
