@@ -1,6 +1,6 @@
 // One attempt at a puzzle. A move that would lose ground is held back as a leak, until the player
 // insists.
-import ./board { Board, Move }
+import ./board { Board, Move, keeps_ground }
 import ./puzzle { Puzzle }
 
 // A move that hasn't been made, and the cleared streets that it would lose.
@@ -78,7 +78,7 @@ pub fn Game.new(puzzle: Puzzle) -> Game {
 pub fn Game.attempt(edit self, move: Move) {
   require @board.allows(move)
 
-  claim every street, was_frozen in old @board.frozen { was_frozen or not @board.frozen[street] }
+  claim keeps_ground(old @board, @board)
   claim if (old @board).losses(move).is_empty() {
     @board == (old @board).after(move)
       and @leak is none
