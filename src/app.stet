@@ -97,9 +97,14 @@ pub fn App.new(scale: Scale, number: u32) -> App {
 }
 
 // Every action but `confirm` begins here, so a leak, a notice, a question or a hint only lasts
-// until the next one. A ribbon stays up, and so its time runs on, unless a question had its place.
-fn App.dismiss(edit self) {
-  if not @game.board.is_clear() or @question is not none { @shown_at = none }
+// until the next one.
+//
+// Whatever comes up next has yet to be seen, so this is also where `shown_at` starts over. Only a
+// ribbon that stays in sight keeps its time. It doesn't if a question has had its place, or if the
+// action `hides_ribbon`, by covering it or taking it back.
+fn App.dismiss(edit self, hides_ribbon: Bool = false) {
+  ribbon_stays = @game.board.is_clear() and @question is none and not hides_ribbon
+  if not ribbon_stays { @shown_at = none }
   @game.back_away()
   @notice = none
   @question = none
@@ -353,11 +358,10 @@ pub fn App.ask_to_depart(edit self, departure: Departure) {
 
   claim if departure is :quit { is_untouched(old @game, @game) and @game.leak is none }
 
-  @dismiss()
+  @dismiss(hides_ribbon: true)
   is_under_way = not @game.past.is_empty() and not @game.board.is_clear()
   if is_under_way or (departure is :quit and not @ribbons.is_empty()) {
     @question = departure
-    @shown_at = none
   } else {
     @depart(departure)
   }
@@ -406,8 +410,7 @@ pub fn App.undo(edit self) {
     @game.puzzle == old @game.puzzle and old @game.past == @game.past + [Frozen.of(@game.board)]
   }
 
-  @dismiss()
-  @shown_at = none
+  @dismiss(hides_ribbon: true)
   before = @game.board.dancers
   @game.undo()
   for dancer, place in before {
@@ -426,15 +429,13 @@ pub fn App.start_demo(edit self) {
   claim @demo is some(demo) and demo.puzzle == @game.puzzle and demo.done == 0
   claim @shown_at is none
 
-  @dismiss()
-  @shown_at = none
+  @dismiss(hides_ribbon: true)
   @demo = Demo.new(@game.puzzle)
 }
 
 pub fn App.open_help(edit self) {
   claim @shown_at is none
 
-  @dismiss()
-  @shown_at = none
+  @dismiss(hides_ribbon: true)
   @is_reading_help = true
 }
