@@ -16,8 +16,11 @@ pub type Focus = cursor(Junction) | leader(Size)
 // What the latest key did, where the map alone doesn't make that plain.
 pub type Notice = no_street | nobody_left | snow_followed | lost(streets: Size)
 
-// A way to leave the game that's being played.
-pub type Departure = restart | next_town | next_size | quit
+// A way to leave the game that's being played for another.
+pub type Departure = restart | next_town | next_size
+
+// What the player is asked to confirm, before an unfinished game or the tally is thrown away.
+pub type Question = depart(Departure) | quit
 
 // How long a leak, a question or a ribbon has to be on the screen before Enter answers it. Nobody
 // can react any sooner than this.
@@ -29,9 +32,7 @@ pub type App {
   pub readonly game: Game,
   pub readonly focus: Focus,
   pub readonly notice: Notice? = none,
-  // A departure that would throw away an unfinished game or the tally, and is waiting to be
-  // confirmed.
-  pub readonly question: Departure? = none,
+  pub readonly question: Question? = none,
   pub readonly hint: Hint? = none,
   // Since when the leak, the question or the ribbon has been on the screen, or none if it's yet to
   // be drawn. Times are counted from the start of the program.
@@ -61,7 +62,7 @@ pub type App {
       and @question is none
   }
   // These rules cover any action that's added later, unless it's listed.
-  claim every method except [steer, run, make, ask_to_depart, confirm, note_shown] {
+  claim every method except [steer, run, make, ask_to_depart, ask_to_quit, confirm, note_shown] {
     @game.leak is none and @question is none
   }
   claim every method except [ask_for_hint, confirm, note_shown] { @hint is none }
@@ -82,7 +83,9 @@ pub type App {
     is_untouched(old @game, @game)
   }
   claim every method except [steer, run, make, confirm] { @ribbons == old @ribbons }
-  claim every method except [confirm, ask_to_depart, depart] { @has_quit == old @has_quit }
+  claim every method except [confirm, ask_to_quit, quit, ask_to_depart, depart] {
+    @has_quit == old @has_quit
+  }
   // Another number never brings the map that's just been left, and no fresh map is passed over.
   claim every method {
     @number == old @number or (@scale == old @scale and is_next_town(@scale, old @number, @number))
@@ -286,7 +289,7 @@ pub fn App.ask_for_hint(edit self) {
   if not @game.board.is_clear() { @hint = Hint.new(@game) }
 }
 
-// Goes ahead with whatever is on offer: a departure, a move that leaks, a hinted move, or the town
+// Goes ahead with whatever is on offer: a question, a move that leaks, a hinted move, or the town
 // after a cleared one.
 pub fn App.confirm(edit self, now: Duration) {
   spec has_looked = old @shown_at is some(shown_at) and now - shown_at >= 100ms
@@ -328,8 +331,11 @@ pub fn App.confirm(edit self, now: Duration) {
 
   has_had_a_glance = @shown_at is some(since) and now - since >= glance
   if @needs_a_glance() and not has_had_a_glance { return }
-  if @question is some(departure) {
-    @depart(departure)
+  if @question is some(question) {
+    match question {
+      :depart(departure) => @depart(departure)
+      :quit => @quit()
+    }
   } else if @game.leak is some(leak) {
     @notice = :lost(leak.lost.size)
     @game.insist()
@@ -347,24 +353,44 @@ pub fn App.is_asking(self) -> Bool { @game.leak is not none or @question is not 
 // Whether there's something on the screen that Enter has to wait for the player to see.
 pub fn App.needs_a_glance(self) -> Bool { @is_asking() or @game.board.is_clear() }
 
+fn App.is_under_way(self) -> Bool { not @game.past.is_empty() and not @game.board.is_clear() }
+
 pub fn App.ask_to_depart(edit self, departure: Departure) {
+  // An unfinished game is never thrown away unasked.
+  claim if not (old @game.past).is_empty() and not (old @game.board).is_clear() {
+    is_untouched(old @game, @game)
+      and @question == :depart(departure)
+      and @has_quit == old @has_quit
+  } else {
+    not @is_asking() and not @has_quit
+  }
+
+  @dismiss()
+  if @is_under_way() { @question = :depart(departure) } else { @depart(departure) }
+}
+
+// Its question is asked over the player's own game, so this closes the help page or the
+// demonstration.
+pub fn App.ask_to_quit(edit self) {
   // An unfinished game is never thrown away unasked, and nor is the tally.
   claim if (not (old @game.past).is_empty() and not (old @game.board).is_clear())
-      or (departure is :quit and not (old @ribbons).is_empty()) {
-    is_untouched(old @game, @game) and @question == departure and @has_quit == old @has_quit
+      or not (old @ribbons).is_empty() {
+    @question == :quit and @has_quit == old @has_quit
   } else {
-    not @is_asking() and @has_quit == (departure is :quit)
+    @question is none and @has_quit
   }
 
-  claim if departure is :quit { is_untouched(old @game, @game) and @game.leak is none }
+  claim @game.leak is none
 
   @dismiss(hides_ribbon: true)
-  is_under_way = not @game.past.is_empty() and not @game.board.is_clear()
-  if is_under_way or (departure is :quit and not @ribbons.is_empty()) {
-    @question = departure
-  } else {
-    @depart(departure)
-  }
+  @is_reading_help = false
+  @demo = none
+  if @is_under_way() or not @ribbons.is_empty() { @question = :quit } else { @quit() }
+}
+
+fn App.quit(edit self) {
+  @dismiss()
+  @has_quit = true
 }
 
 // Both the sizes and the numbers go round, so there's always a next one.
@@ -373,11 +399,6 @@ fn App.depart(edit self, departure: Departure) {
     :restart => (@scale, @number)
     :next_town => (@scale, @next_number())
     :next_size => (Scale.all[(Int(@scale) + 1) % Scale.all.size], @number)
-    :quit => {
-      @dismiss()
-      @has_quit = true
-      return
-    }
   }
 
   self = App { ..App.new(scale, number), ribbons: @ribbons }

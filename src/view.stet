@@ -1,7 +1,7 @@
 // What the screen shows, and what each key does.
 import extra/term_ui as ui
 import extra/tui { Key, Style }
-import ./app { App, Departure, is_untouched }
+import ./app { App, Departure, Question, is_untouched }
 import ./board { Board, Move }
 import ./costumes { costumes }
 import ./demo { Demo }
@@ -60,18 +60,11 @@ pub fn show(edit app: App) {
     }
 
     if ui.is_pressed(:char('q')) {
-      if is_too_small { ui.quit() } else { ask_to_quit(edit app) }
+      if is_too_small { ui.quit() } else { app.ask_to_quit() }
     }
   })
 
   if app.has_quit { ui.quit() }
-}
-
-// Any question is asked over the player's own game.
-fn ask_to_quit(edit app: App) {
-  app.is_reading_help = false
-  app.demo = none
-  app.ask_to_depart(:quit)
 }
 
 // The clock is read once for a whole run of keys, and their frame is only sent afterward. So a
@@ -254,7 +247,7 @@ fn key_line(keys: [(Str, Str)]) {
 }
 
 fn advice(app: App) -> Text {
-  if app.question is some(departure) { return question(departure) }
+  if app.question is some(question) { return question_in_words(question) }
   if app.game.board.is_clear() { return congratulations(app.game) }
   if app.game.leak is some(leak) {
     return "Leak! If this junction is left unguarded, snow takes back {streets(leak.lost.size)}, marked xxx. Press Enter to go anyway, or Esc to stay."
@@ -273,15 +266,18 @@ fn advice(app: App) -> Text {
   }
 }
 
-fn question(departure: Departure) -> Text {
-  offer = match departure {
-    :restart => "start this town again"
-    :next_town => "go to the next town"
-    :next_size => "go to a town of another size"
-    :quit => return "Quit the festival? Nothing is saved.\nPress Enter to quit, or Esc to stay."
+fn question_in_words(question: Question) -> Text {
+  match question {
+    :depart(departure) =>
+      "Give up this dance, and {departure_in_words(departure)}?\nPress Enter to go, or Esc to stay."
+    :quit => "Quit the festival? Nothing is saved.\nPress Enter to quit, or Esc to stay."
   }
+}
 
-  "Give up this dance, and {offer}?\nPress Enter to go, or Esc to stay."
+table departure_in_words(departure: Departure) -> Str {
+  :restart   => "start this town again"
+  :next_town => "go to the next town"
+  :next_size => "go to a town of another size"
 }
 
 fn wording(hint: Hint, board: Board) -> Text {
