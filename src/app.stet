@@ -99,30 +99,9 @@ pub fn App.new(scale: Scale, number: u32) -> App {
   App { scale, number, game: Game.new(puzzle), focus: :cursor(puzzle.streets[0].from) }
 }
 
-// Every action but `confirm` begins here, so a leak, a notice, a question or a hint only lasts
-// until the next one.
-//
-// Whatever comes up next has yet to be seen, so this is also where `shown_at` starts over. Only a
-// ribbon that stays in sight keeps its time. It doesn't if a question has had its place, or if the
-// action `hides_ribbon`, by covering it or taking it back.
-fn App.dismiss(edit self, hides_ribbon: Bool = false) {
-  ribbon_stays = @game.board.is_clear() and @question is none and not hides_ribbon
-  if not ribbon_stays { @shown_at = none }
-  @game.back_away()
-  @notice = none
-  @question = none
-  @hint = none
-}
+// What the player can do.
 
-// Records since when the leak, the question or the ribbon has been on the screen, or that it's out
-// of sight.
-pub fn App.note_shown(edit self, since: Duration?) {
-  claim @shown_at == since and @game == old @game and @question == old @question
-  claim @hint == old @hint
-
-  @shown_at = since
-}
-
+// Moves the cursor to the next junction that way, or walks the leader.
 pub fn App.steer(edit self, direction: Direction) {
   // The leader walks the street that goes that way, or else its leak comes up.
   spec board = old @game.board
@@ -208,37 +187,6 @@ pub fn App.run(edit self, direction: Direction) {
 
     if not @can_run_on(direction) { return }
   }
-}
-
-fn App.can_run_on(self, direction: Direction) -> Bool {
-  :leader(dancer) = @focus else return false
-  board = @game.board
-  @game.leak is none
-    and not board.is_clear()
-    and board.is_alone(dancer)
-    and board.street_from(board.dancers[dancer], direction) is not none
-}
-
-// Gives that dancer the lead, and makes their move or brings up its leak.
-fn App.make(edit self, move: Move) {
-  require @game.board.allows(move) and not @game.board.is_clear()
-
-  @dismiss()
-  @focus = :leader(@game.board.mover(move))
-
-  // allow(slow-guard): it looks at a few dozen streets, once for each key
-  @game.attempt(move)
-  if move is :walk(_, street) and @game.leak is none and @game.board.frozen[street] {
-    @notice = :snow_followed
-  }
-
-  if @game.ribbon() is some(won) {
-    keep_best(edit @ribbons.get_or_insert((@scale, @number), won), won)
-  }
-}
-
-fn keep_best(edit best: Ribbon, won: Ribbon) {
-  if won.rank > best.rank { best = won }
 }
 
 // Brings out the cursor, or places the next dancer if it's out already.
@@ -347,71 +295,6 @@ pub fn App.confirm(edit self, now: Duration) {
   }
 }
 
-// Whether a leak or a question is waiting for an answer.
-pub fn App.is_asking(self) -> Bool { @game.leak is not none or @question is not none }
-
-// Whether there's something on the screen that Enter has to wait for the player to see.
-pub fn App.needs_a_glance(self) -> Bool { @is_asking() or @game.board.is_clear() }
-
-fn App.is_under_way(self) -> Bool { not @game.past.is_empty() and not @game.board.is_clear() }
-
-pub fn App.ask_to_depart(edit self, departure: Departure) {
-  // An unfinished game is never thrown away unasked.
-  claim if not (old @game.past).is_empty() and not (old @game.board).is_clear() {
-    is_untouched(old @game, @game)
-      and @question == :depart(departure)
-      and @has_quit == old @has_quit
-  } else {
-    not @is_asking() and not @has_quit
-  }
-
-  @dismiss()
-  if @is_under_way() { @question = :depart(departure) } else { @depart(departure) }
-}
-
-// Its question is asked over the player's own game, so this closes the help page or the
-// demonstration.
-pub fn App.ask_to_quit(edit self) {
-  // An unfinished game is never thrown away unasked, and nor is the tally.
-  claim if (not (old @game.past).is_empty() and not (old @game.board).is_clear())
-      or not (old @ribbons).is_empty() {
-    @question == :quit and @has_quit == old @has_quit
-  } else {
-    @question is none and @has_quit
-  }
-
-  claim @game.leak is none
-
-  @dismiss(hides_ribbon: true)
-  @is_reading_help = false
-  @demo = none
-  if @is_under_way() or not @ribbons.is_empty() { @question = :quit } else { @quit() }
-}
-
-fn App.quit(edit self) {
-  @dismiss()
-  @has_quit = true
-}
-
-// Both the sizes and the numbers go round, so there's always a next one.
-fn App.depart(edit self, departure: Departure) {
-  (scale, number) = match departure {
-    :restart => (@scale, @number)
-    :next_town => (@scale, @next_number())
-    :next_size => (Scale.all[(Int(@scale) + 1) % Scale.all.size], @number)
-  }
-
-  self = App { ..App.new(scale, number), ribbons: @ribbons }
-}
-
-fn App.next_number(self) -> u32 {
-  claim is_next_town(@scale, @number, result)
-
-  var next = @number +% 1
-  while look_alike(Puzzle.numbered(@scale, next).streets, @game.puzzle.streets) { next +%= 1 }
-  next
-}
-
 // Backs away from a leak or a question, or puts the cursor away.
 pub fn App.cancel(edit self) {
   had_question = @question is not none
@@ -446,6 +329,39 @@ pub fn App.undo(edit self) {
   }
 }
 
+pub fn App.ask_to_depart(edit self, departure: Departure) {
+  // An unfinished game is never thrown away unasked.
+  claim if not (old @game.past).is_empty() and not (old @game.board).is_clear() {
+    is_untouched(old @game, @game)
+      and @question == :depart(departure)
+      and @has_quit == old @has_quit
+  } else {
+    not @is_asking() and not @has_quit
+  }
+
+  @dismiss()
+  if @is_under_way() { @question = :depart(departure) } else { @depart(departure) }
+}
+
+// Its question is asked over the player's own game, so this closes the help page or the
+// demonstration.
+pub fn App.ask_to_quit(edit self) {
+  // An unfinished game is never thrown away unasked, and nor is the tally.
+  claim if (not (old @game.past).is_empty() and not (old @game.board).is_clear())
+      or not (old @ribbons).is_empty() {
+    @question == :quit and @has_quit == old @has_quit
+  } else {
+    @question is none and @has_quit
+  }
+
+  claim @game.leak is none
+
+  @dismiss(hides_ribbon: true)
+  @is_reading_help = false
+  @demo = none
+  if @is_under_way() or not @ribbons.is_empty() { @question = :quit } else { @quit() }
+}
+
 pub fn App.start_demo(edit self) {
   claim @demo is some(demo) and demo.puzzle == @game.puzzle and demo.done == 0
   claim @shown_at is none
@@ -459,4 +375,95 @@ pub fn App.open_help(edit self) {
 
   @dismiss(hides_ribbon: true)
   @is_reading_help = true
+}
+
+// What the screen asks and reports.
+
+// Whether a leak or a question is waiting for an answer.
+pub fn App.is_asking(self) -> Bool { @game.leak is not none or @question is not none }
+
+// Whether there's something on the screen that Enter has to wait for the player to see.
+pub fn App.needs_a_glance(self) -> Bool { @is_asking() or @game.board.is_clear() }
+
+// Records since when the leak, the question or the ribbon has been on the screen, or that it's out
+// of sight.
+pub fn App.note_shown(edit self, since: Duration?) {
+  claim @shown_at == since and @game == old @game and @question == old @question
+  claim @hint == old @hint
+
+  @shown_at = since
+}
+
+// The steps that the actions are made of.
+
+// Every action but `confirm` begins here, so a leak, a notice, a question or a hint only lasts
+// until the next one.
+//
+// Whatever comes up next has yet to be seen, so this is also where `shown_at` starts over. Only a
+// ribbon that stays in sight keeps its time. It doesn't if a question has had its place, or if the
+// action `hides_ribbon`, by covering it or taking it back.
+fn App.dismiss(edit self, hides_ribbon: Bool = false) {
+  ribbon_stays = @game.board.is_clear() and @question is none and not hides_ribbon
+  if not ribbon_stays { @shown_at = none }
+  @game.back_away()
+  @notice = none
+  @question = none
+  @hint = none
+}
+
+// Gives that dancer the lead, and makes their move or brings up its leak.
+fn App.make(edit self, move: Move) {
+  require @game.board.allows(move) and not @game.board.is_clear()
+
+  @dismiss()
+  @focus = :leader(@game.board.mover(move))
+
+  // allow(slow-guard): it looks at a few dozen streets, once for each key
+  @game.attempt(move)
+  if move is :walk(_, street) and @game.leak is none and @game.board.frozen[street] {
+    @notice = :snow_followed
+  }
+
+  if @game.ribbon() is some(won) {
+    keep_best(edit @ribbons.get_or_insert((@scale, @number), won), won)
+  }
+}
+
+fn keep_best(edit best: Ribbon, won: Ribbon) {
+  if won.rank > best.rank { best = won }
+}
+
+fn App.can_run_on(self, direction: Direction) -> Bool {
+  :leader(dancer) = @focus else return false
+  board = @game.board
+  @game.leak is none
+    and not board.is_clear()
+    and board.is_alone(dancer)
+    and board.street_from(board.dancers[dancer], direction) is not none
+}
+
+fn App.is_under_way(self) -> Bool { not @game.past.is_empty() and not @game.board.is_clear() }
+
+// Both the sizes and the numbers go round, so there's always a next one.
+fn App.depart(edit self, departure: Departure) {
+  (scale, number) = match departure {
+    :restart => (@scale, @number)
+    :next_town => (@scale, @next_number())
+    :next_size => (Scale.all[(Int(@scale) + 1) % Scale.all.size], @number)
+  }
+
+  self = App { ..App.new(scale, number), ribbons: @ribbons }
+}
+
+fn App.next_number(self) -> u32 {
+  claim is_next_town(@scale, @number, result)
+
+  var next = @number +% 1
+  while look_alike(Puzzle.numbered(@scale, next).streets, @game.puzzle.streets) { next +%= 1 }
+  next
+}
+
+fn App.quit(edit self) {
+  @dismiss()
+  @has_quit = true
 }
