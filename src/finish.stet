@@ -7,12 +7,11 @@
 // of a patch that has a frozen street ties up one dancer as its guard, and the others can walk
 // anywhere in that patch. So the search only counts them, and looks for an order in which to clear
 // the streets.
+import ./bit_sets { Corner, corners_of, has, max_streets, only }
 import ./board { Board, Move }
-import ./sweep { Corner, corner_at, max_streets, only }
-import ./town { Street, junctions }
+import ./town { Street }
 
-// Here a junction is known by its position in `corners`, and a set of them is a u64, like a set of
-// streets.
+// Here a junction is known by its position in `corners`.
 pub type Search {
   corners: List<Corner>,
   // The junctions at the ends of each street.
@@ -37,9 +36,10 @@ data Stomp { street: Size, from: Size, patch: Size, needs_helper: Bool }
 pub fn Search.new(streets: [Street], limit: Size) -> Search {
   require streets.size <= max_streets
 
-  points = junctions(streets)
+  corners = corners_of(streets)
+  points = corners.map(corner => corner.junction)
   Search {
-    corners: points.map(junction => corner_at(junction, streets)),
+    corners,
     ends: streets.map(
       street => (
         points.find(street.from) else panic("every end is a junction"),
@@ -49,8 +49,6 @@ pub fn Search.new(streets: [Street], limit: Size) -> Search {
     limit,
   }
 }
-
-fn has(set: u64, member: Size) -> Bool { (set & only(member)) != 0 }
 
 fn Search.far_end(self, street: Size, near: Size) -> Size {
   (from, to) = @ends[street]

@@ -4,6 +4,7 @@ import ./board { Move }
 import ./generate { Scale }
 import ./puzzle { Puzzle }
 import ./sketch { at, board_after, fork, lane }
+import ./town { junctions }
 
 fn has_finish(drawing: Str, moves: [Move], limit: Size) -> Bool {
   board = board_after(drawing, moves, troupe: 7)

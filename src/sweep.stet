@@ -3,14 +3,9 @@
 // While the cleared streets are all in one piece, spare dancers can walk anywhere in it. So the
 // search ignores where they stand, and only looks for an order in which to clear the streets. The
 // dancers' steps are filled in afterward.
+import ./bit_sets { Corner, corners_of, has, max_streets, only }
 import ./board { Board, Move }
-import ./town { Junction, Street, junctions }
-
-// A set of streets is a u64, with a bit for each.
-pub const max_streets = 64
-
-// A junction, and the set of streets that meet there.
-pub data Corner { junction: Junction, streets: u64 }
+import ./town { Junction, Street }
 
 // Clearing one street. It needs a helper unless it's the last frozen street at `from`, in which
 // case that junction's guard can go.
@@ -29,7 +24,7 @@ type Search {
 pub fn find(streets: [Street]) -> List<Move> {
   require streets.size <= max_streets
 
-  corners = junctions(streets).map(junction => corner_at(junction, streets))
+  corners = corners_of(streets)
 
   // A guard on every junction and one helper can clear any town.
   for troupe in 1..=corners.size + 1 {
@@ -40,23 +35,12 @@ pub fn find(streets: [Street]) -> List<Move> {
   panic("the streets aren't connected")
 }
 
-pub fn only(street: Size) -> u64 { u64(1) << street }
-
-pub fn corner_at(junction: Junction, streets: [Street]) -> Corner {
-  var meeting = u64(0)
-  for index, street in streets {
-    if street.touches(junction) { meeting |= only(index) }
-  }
-
-  Corner { junction, streets: meeting }
-}
-
-fn Corner.needs_guard(self, cleared: u64) -> Bool {
-  (@streets & cleared) != 0 and (@streets & ~cleared) != 0
+fn needs_guard(corner: Corner, cleared: u64) -> Bool {
+  (corner.streets & cleared) != 0 and (corner.streets & ~cleared) != 0
 }
 
 fn Search.guard_count(self, cleared: u64) -> Size {
-  @corners.count(corner => corner.needs_guard(cleared))
+  @corners.count(corner => needs_guard(corner, cleared))
 }
 
 // Tries to extend `order` until it has every street, and leaves it as it was if that can't be done.
@@ -95,12 +79,12 @@ fn Search.possible_stomps(self, cleared: u64) -> List<Stomp> {
 
   var stomps = List<Stomp>()
   for corner in @corners {
-    if not (is_first or corner.needs_guard(cleared)) { continue }
+    if not (is_first or needs_guard(corner, cleared)) { continue }
     frozen = corner.streets & ~cleared
     needs_helper = frozen.count_ones() > 1
     if needs_helper and guards >= @troupe { continue }
     for street in 0..@streets.size {
-      if (frozen & only(street)) != 0 {
+      if has(frozen, street) {
         stomps.push(Stomp { street, from: corner.junction, needs_helper })
       }
     }

@@ -1,6 +1,7 @@
 import random
 import ./bad_play { allowed_moves }
 import ./sketch { at, fork, lane, ring, streets_of }
+import ./town { junctions }
 
 // Plays the sweep, and returns how many dancers it took.
 fn dancers_in_sweep(streets: [Street]) -> Size {
