@@ -1,18 +1,21 @@
 // Searches for a finish: moves that clear the town from any board, and never lose ground. It looks
 // at those in which each newcomer starts on a junction with a dancer or a clear street, or anywhere
-// on an empty map. Snow follows nobody, except that the strays may gather first. A stray is alone
-// on a junction that has two or more streets, all frozen.
+// on an empty map. Snow follows nobody, except that a finish may begin with a gathering of the
+// strays. A stray is alone on a junction that has two or more streets, all frozen.
 //
 // From then on, the ground that's held is in patches, which only grow and merge. Each junction
 // of a patch that has a frozen street ties up one dancer as its guard, and the others can walk
 // anywhere in that patch. So the search only counts them, and looks for an order in which to clear
 // the streets.
+//
+// The search in sweep.stet can't do this job, since it knows only one patch, and nothing of where
+// the dancers stand. Nor does this one make the towns, so it can change without changing them.
 import ./bit_sets { Corner, corners_of, has, max_streets, only }
 import ./board { Board, Move }
 import ./town { Street }
 
 // Here a junction is known by its position in `corners`.
-pub type Search {
+pub type FinishSearch {
   corners: List<Corner>,
   // The junctions at the ends of each street.
   ends: List<(Size, Size)>,
@@ -29,16 +32,16 @@ data Patch { junctions: u64, spare: Size }
 // `reserve` counts the dancers who may still join.
 data Position { cleared: u64, patches: List<Patch>, reserve: Size }
 
-// Clearing one street from a patch. It needs a helper unless it's the last frozen street at `from`,
-// in which case that junction's guard can go.
-data Stomp { street: Size, from: Size, patch: Size, needs_helper: Bool }
+// A street that a patch gains, by a walk from its junction `from`. That junction's guard can only
+// go if it's their last frozen street. Otherwise the walk takes a spare dancer or a newcomer.
+data Gain { street: Size, from: Size, patch: Size, needs_helper: Bool }
 
-pub fn Search.new(streets: [Street], limit: Size) -> Search {
+pub fn FinishSearch.new(streets: [Street], limit: Size) -> FinishSearch {
   require streets.size <= max_streets
 
   corners = corners_of(streets)
   points = corners.map(corner => corner.junction)
-  Search {
+  FinishSearch {
     corners,
     ends: streets.map(
       street => (
@@ -50,17 +53,17 @@ pub fn Search.new(streets: [Street], limit: Size) -> Search {
   }
 }
 
-fn Search.far_end(self, street: Size, near: Size) -> Size {
+fn FinishSearch.far_end(self, street: Size, near: Size) -> Size {
   (from, to) = @ends[street]
   if from == near { to } else { from }
 }
 
-fn Search.frozen_at(self, junction: Size, cleared: u64) -> u64 {
+fn FinishSearch.frozen_at(self, junction: Size, cleared: u64) -> u64 {
   @corners[junction].streets & ~cleared
 }
 
 // Returns the junction that each dancer is on.
-fn Search.places(self, board: Board) -> List<Size> {
+fn FinishSearch.places(self, board: Board) -> List<Size> {
   board.dancers.map(place => {
     @corners.find_where(corner => corner.junction == place) else panic("no dancer is off the map")
   })
@@ -76,7 +79,7 @@ fn cleared_on(board: Board) -> u64 {
 }
 
 // Whether there's a finish from that board, which has to be of this town.
-pub fn Search.can_finish(edit self, board: Board) -> Bool {
+pub fn FinishSearch.can_finish(edit self, board: Board) -> Bool {
   (places, cleared) = (@places(board), cleared_on(board))
   if max(places.size, 1) > @limit { return false }
   if places.is_empty() { return @first_start() is not none }
@@ -84,7 +87,7 @@ pub fn Search.can_finish(edit self, board: Board) -> Bool {
 }
 
 // Returns a junction from which the snowy town can be cleared.
-fn Search.first_start(edit self) -> Size? {
+fn FinishSearch.first_start(edit self) -> Size? {
   for start in 0..@corners.size {
     if @is_winnable(@position([start], 0)) { return start }
   }
@@ -92,7 +95,7 @@ fn Search.first_start(edit self) -> Size? {
   none
 }
 
-fn Search.position(self, places: [Size], cleared: u64) -> Position {
+fn FinishSearch.position(self, places: [Size], cleared: u64) -> Position {
   var patches = List<Patch>()
 
   // In this order, the same position always has the same list.
@@ -107,7 +110,7 @@ fn Search.position(self, places: [Size], cleared: u64) -> Position {
 }
 
 // Returns the junctions that can be reached from `start` by clear streets.
-fn Search.joined_to(self, start: Size, cleared: u64) -> u64 {
+fn FinishSearch.joined_to(self, start: Size, cleared: u64) -> u64 {
   var reached = only(start), before = u64(0)
   while reached != before {
     before = reached
@@ -120,25 +123,25 @@ fn Search.joined_to(self, start: Size, cleared: u64) -> u64 {
   reached
 }
 
-fn Search.is_winnable(edit self, take position: Position) -> Bool {
-  var stomps = @possible_stomps(position)
-  while stomps.first_where(stomp => @is_free(position, stomp)) is some(free) {
+fn FinishSearch.is_winnable(edit self, take position: Position) -> Bool {
+  var gains = @possible_gains(position)
+  while gains.first_where(gain => @is_free(position, gain)) is some(free) {
     position = @after(position, free)
-    stomps = @possible_stomps(position)
+    gains = @possible_gains(position)
   }
 
   if position.cleared.count_ones() == @ends.size { return true }
   if @hopeless.has(position) { return false }
-  for stomp in stomps {
-    if @is_winnable(@after(copy position, stomp)) { return true }
+  for gain in gains {
+    if @is_winnable(@after(copy position, gain)) { return true }
   }
 
   @hopeless.add(position)
   false
 }
 
-fn Search.possible_stomps(self, position: Position) -> List<Stomp> {
-  var stomps = List<Stomp>()
+fn FinishSearch.possible_gains(self, position: Position) -> List<Gain> {
+  var gains = List<Gain>()
   for index, patch in position.patches {
     for from in 0..@corners.size {
       if not has(patch.junctions, from) { continue }
@@ -147,45 +150,45 @@ fn Search.possible_stomps(self, position: Position) -> List<Stomp> {
       if needs_helper and patch.spare == 0 and position.reserve == 0 { continue }
       while frozen != 0 {
         street = frozen.trailing_zeros()
-        stomps.push(Stomp { street, from, patch: index, needs_helper })
+        gains.push(Gain { street, from, patch: index, needs_helper })
         frozen ^= only(street)
       }
     }
   }
 
-  stomps
+  gains
 }
 
-// Whether the stomp can't make anything harder later, so that no other need be tried. A guard only
+// Whether the gain can't make anything harder later, so that no other need be tried. A guard only
 // moves on, or a helper ends up spare again. A newcomer isn't free, since another patch may need
 // them more.
-fn Search.is_free(self, position: Position, stomp: Stomp) -> Bool {
-  if not stomp.needs_helper { return true }
-  to = @far_end(stomp.street, stomp.from)
-  position.patches[stomp.patch].spare > 0
-    and (@corners[to].streets == only(stomp.street)
+fn FinishSearch.is_free(self, position: Position, gain: Gain) -> Bool {
+  if not gain.needs_helper { return true }
+  to = @far_end(gain.street, gain.from)
+  position.patches[gain.patch].spare > 0
+    and (@corners[to].streets == only(gain.street)
       or position.patches.any(patch => has(patch.junctions, to)))
 }
 
-fn Search.after(self, take position: Position, stomp: Stomp) -> Position {
-  var patch = position.patches[stomp.patch]
-  if stomp.needs_helper {
+fn FinishSearch.after(self, take position: Position, gain: Gain) -> Position {
+  var patch = position.patches[gain.patch]
+  if gain.needs_helper {
     if patch.spare > 0 { patch.spare -= 1 } else { position.reserve -= 1 }
   }
 
   // The walker is spare if there's a guard at the far end already, and that junction's guard is if
   // this was its last frozen street.
-  to = @far_end(stomp.street, stomp.from)
+  to = @far_end(gain.street, gain.from)
   met = position.patches.find_where(other => has(other.junctions, to))
-  position.cleared |= only(stomp.street)
+  position.cleared |= only(gain.street)
   patch.junctions |= only(to)
   if met is not none { patch.spare += 1 }
   if @frozen_at(to, position.cleared) == 0 { patch.spare += 1 }
-  position.patches[stomp.patch] = patch
+  position.patches[gain.patch] = patch
 
-  if met is some(other) and other != stomp.patch {
-    gone = position.patches.remove(max(other, stomp.patch))
-    edit kept = position.patches[min(other, stomp.patch)]
+  if met is some(other) and other != gain.patch {
+    gone = position.patches.remove(max(other, gain.patch))
+    edit kept = position.patches[min(other, gain.patch)]
     kept.junctions |= gone.junctions
     kept.spare += gone.spare
   }
@@ -200,12 +203,12 @@ fn Search.after(self, take position: Position, stomp: Stomp) -> Position {
 
 // Returns the first move of a finish that has at most `limit` dancers.
 //
-// It heads for the stomp that takes the fewest moves to reach, of those that leave the town
-// winnable, or for such a gathering if there's no such stomp. That one is then a move nearer, so
+// It heads for the gain that takes the fewest moves to reach, of those that leave the town
+// winnable, or for such a gathering if there's no such gain. That one is then a move nearer, so
 // asking again after each move can't go round in circles.
 pub fn first_move(board: Board, limit: Size) -> Move? {
   if max(board.dancers.size, 1) > limit { return none }
-  var search = Search.new(board.streets, limit)
+  var search = FinishSearch.new(board.streets, limit)
   (places, cleared) = (search.places(board), cleared_on(board))
   if places.is_empty() {
     return :place(search.corners[try search.first_start()].junction)
@@ -215,16 +218,16 @@ pub fn first_move(board: Board, limit: Size) -> Move? {
   if not search.is_winnable(copy position) { return search.move_to_gather(places, cleared) }
 
   trips = search.trips(search.spare_dancers(places, cleared), places, cleared)
-  approaches = search.possible_stomps(position).map(stomp => search.approach(stomp, places, trips))
+  approaches = search.possible_gains(position).map(gain => search.approach(gain, places, trips))
   for approach in approaches.sorted_by(approach => approach.delay) {
-    if search.is_winnable(search.after(position, approach.stomp)) { return approach.move }
+    if search.is_winnable(search.after(position, approach.gain)) { return approach.move }
   }
 
   none
 }
 
 // A stray can walk off with the snow behind them. Anyone else would clear the street, or lose one.
-fn Search.is_stray(self, dancer: Size, places: [Size], cleared: u64) -> Bool {
+fn FinishSearch.is_stray(self, dancer: Size, places: [Size], cleared: u64) -> Bool {
   streets = @corners[places[dancer]].streets
   streets.count_ones() > 1
     and (streets & cleared) == 0
@@ -234,7 +237,7 @@ fn Search.is_stray(self, dancer: Size, places: [Size], cleared: u64) -> Bool {
 // Returns a move toward the nearest gathering that leaves the town winnable. The stray with the
 // shortest way to go moves. No other is in their way, or the two could swap goals for a gathering
 // that sorts earlier.
-fn Search.move_to_gather(edit self, places: [Size], cleared: u64) -> Move? {
+fn FinishSearch.move_to_gather(edit self, places: [Size], cleared: u64) -> Move? {
   var gatherings = @gatherings(places, cleared)
   gatherings.sort_by(
     trips => (trips.sum(trip => trip.length), trips.map(trip => trip.length).sorted())
@@ -252,8 +255,8 @@ fn Search.move_to_gather(edit self, places: [Size], cleared: u64) -> Move? {
 }
 
 // A gathering has a trip for each stray. Either they all go to one junction, or each joins a dancer
-// who isn't a stray. The snow follows nobody past such a dancer, so any further walk is a stomp.
-fn Search.gatherings(self, places: [Size], cleared: u64) -> List<List<Trip>> {
+// who isn't a stray. The snow follows nobody past such a dancer, so any further walk is a gain.
+fn FinishSearch.gatherings(self, places: [Size], cleared: u64) -> List<List<Trip>> {
   var strays = List<Size>(), held = u64(0)
   for dancer, place in places {
     if @is_stray(dancer, places, cleared) { strays.push(dancer) } else { held |= only(place) }
@@ -275,7 +278,7 @@ fn Search.gatherings(self, places: [Size], cleared: u64) -> List<List<Trip>> {
 }
 
 // The first dancer on a junction is its guard, if it needs one.
-fn Search.spare_dancers(self, places: [Size], cleared: u64) -> List<Size> {
+fn FinishSearch.spare_dancers(self, places: [Size], cleared: u64) -> List<Size> {
   var spares = List<Size>()
   for dancer, place in places {
     if places[..dancer].has(place) or @frozen_at(place, cleared) == 0 { spares.push(dancer) }
@@ -289,7 +292,13 @@ data Trip { goal: Size, dancer: Size, length: Size = 0, first_street: Size? = no
 
 // Returns a trip to each junction that those dancers can reach by those streets, shortest first.
 // None goes on past a junction in `stops`.
-fn Search.trips(self, dancers: [Size], places: [Size], streets: u64, stops: u64 = 0) -> List<Trip> {
+fn FinishSearch.trips(
+  self,
+  dancers: [Size],
+  places: [Size],
+  streets: u64,
+  stops: u64 = 0,
+) -> List<Trip> {
   var trips = dancers.map(dancer => Trip { goal: places[dancer], dancer }), next = 0
   while trips.get(next) is some(trip) {
     next += 1
@@ -306,19 +315,19 @@ fn Search.trips(self, dancers: [Size], places: [Size], streets: u64, stops: u64 
   trips
 }
 
-// The next move toward a stomp, and how many moves come before the one that clears its street.
-data Approach { stomp: Stomp, move: Move, delay: Size }
+// The next move toward a gain, and how many moves come before the one that clears its street.
+data Approach { gain: Gain, move: Move, delay: Size }
 
 // `trips` are those of the spare dancers. A newcomer only joins a patch that has none.
-fn Search.approach(self, stomp: Stomp, places: [Size], trips: [Trip]) -> Approach {
-  if not stomp.needs_helper {
-    guard = places.find(stomp.from) else panic("a junction on the edge of the snow has a guard")
-    return Approach { stomp, move: :walk(guard, stomp.street), delay: 0 }
+fn FinishSearch.approach(self, gain: Gain, places: [Size], trips: [Trip]) -> Approach {
+  if not gain.needs_helper {
+    guard = places.find(gain.from) else panic("a junction on the edge of the snow has a guard")
+    return Approach { gain, move: :walk(guard, gain.street), delay: 0 }
   }
 
-  trip = trips.first_where(trip => trip.goal == stomp.from)
-    else return Approach { stomp, move: :place(@corners[stomp.from].junction), delay: 1 }
+  trip = trips.first_where(trip => trip.goal == gain.from)
+    else return Approach { gain, move: :place(@corners[gain.from].junction), delay: 1 }
 
-  street = trip.first_street else stomp.street
-  Approach { stomp, move: :walk(trip.dancer, street), delay: trip.length }
+  street = trip.first_street else gain.street
+  Approach { gain, move: :walk(trip.dancer, street), delay: trip.length }
 }

@@ -8,7 +8,7 @@ import ./town { junctions }
 
 fn has_finish(drawing: Str, moves: [Move], limit: Size) -> Bool {
   board = board_after(drawing, moves, troupe: 7)
-  var search = Search.new(board.streets, limit)
+  var search = FinishSearch.new(board.streets, limit)
   search.can_finish(board)
 }
 
@@ -39,7 +39,7 @@ const comb = """
   + + + + +
   """
 
-test "two strays can meet, but two dancers in dead ends can't" {
+test "two strays can gather, but two dancers in dead ends can't" {
   expect has_finish(comb, [:place(at(1, 0)), :place(at(3, 0))], 2)
   in_dead_ends = [Move.place(at(1, 1)), Move.place(at(3, 1))]
   expect has_finish(comb, in_dead_ends, 3) and not has_finish(comb, in_dead_ends, 2)
@@ -61,13 +61,13 @@ fn with_two_guards() -> Board {
   board_after(drawing, [:place(at(2, 0)), :walk(0, 2), :place(at(0, 1)), :walk(1, 3)], troupe: 5)
 }
 
-test "strays can meet though one has to pass a guard, and so clears a street on the way" {
+test "strays can gather though one has to pass a guard, and so clears a street on the way" {
   board = with_two_guards().after(:place(at(1, 0))).after(:place(at(3, 2)))
-  var search = Search.new(board.streets, 4)
+  var search = FinishSearch.new(board.streets, 4)
   expect search.can_finish(board)
 }
 
-// Whether a hint has to consider the move, once any strays have met.
+// Whether a hint has to consider the move, once any strays have gathered.
 fn is_in_scope(board: Board, move: Move) -> Bool {
   if not board.losses(move).is_empty() { return false }
   match move {
@@ -97,13 +97,13 @@ fn is_stray(board: Board, dancer: Size) -> Bool {
 
 // Tries every way for the strays to walk that leaves the snow as it is, and returns the boards on
 // which they've all come to one junction, or each has come to a dancer who wasn't a stray.
-fn model_meetings(start: Board) -> List<Board> {
+fn model_gatherings(start: Board) -> List<Board> {
   strays = List.filled_by(start.dancers.size, i => i).filter(dancer => is_stray(start, dancer))
-  var waiting: List<Board> = [start], seen = Set<List<(Int, Int)>>(), meetings = List<Board>()
+  var waiting: List<Board> = [start], seen = Set<List<(Int, Int)>>(), gatherings = List<Board>()
   while waiting.pop() is some(board) {
     goals = Set.of(strays.map(dancer => board.dancers[dancer]))
     have_joined = goals.all(goal => start.dancers.find(goal) is some(host) and not strays.has(host))
-    if goals.size == 1 or have_joined { meetings.push(board) }
+    if goals.size == 1 or have_joined { gatherings.push(board) }
     for dancer in strays {
       for street in 0..board.streets.size {
         if not board.allows(:walk(dancer, street)) { continue }
@@ -117,12 +117,12 @@ fn model_meetings(start: Board) -> List<Board> {
     }
   }
 
-  meetings
+  gatherings
 }
 
 // A plain model, which tries every run of such moves under the real rules.
 fn model_has_finish(start: Board, limit: Size) -> Bool {
-  var waiting = model_meetings(start), seen = Set<(List<(Int, Int)>, List<Bool>)>()
+  var waiting = model_gatherings(start), seen = Set<(List<(Int, Int)>, List<Bool>)>()
   waiting.push(start)
   while waiting.pop() is some(board) {
     if board.dancers.size > limit { continue }
@@ -148,7 +148,7 @@ test "the search finds a finish exactly when trying every game does" (number: u3
   limit = rng.between(puzzle.par, puzzle.troupe)
 
   // One search sees all the boards, as it does when it counts undos.
-  var board = Board.new(puzzle.streets, limit), search = Search.new(puzzle.streets, limit)
+  var board = Board.new(puzzle.streets, limit), search = FinishSearch.new(puzzle.streets, limit)
   for _ in 0..12 {
     expect search.can_finish(board) == model_has_finish(board, limit)
     board = board.after(bad_move(board, edit rng))
@@ -164,7 +164,7 @@ test "the search agrees with trying every game when dancers are placed at random
   puzzle = Puzzle.numbered([Scale.hamlet, Scale.village][rng.below(2)], number)
   board = scattered(puzzle, edit rng)
   limit = rng.between(max(puzzle.par, board.dancers.size), puzzle.troupe)
-  var search = Search.new(puzzle.streets, limit)
+  var search = FinishSearch.new(puzzle.streets, limit)
   expect search.can_finish(board) == model_has_finish(board, limit)
 }
 
@@ -172,7 +172,7 @@ test "the search agrees with trying every game with two more dancers anywhere ar
   var board = with_two_guards()
   places = junctions(board.streets)
   for _ in 0..2 { board = board.after(:place(places[each(0..places.size)])) }
-  var search = Search.new(board.streets, 4)
+  var search = FinishSearch.new(board.streets, 4)
   expect search.can_finish(board) == model_has_finish(board, 4)
   expect_first_moves_finish(board, 4)
 }
@@ -192,13 +192,13 @@ test "wherever there's a finish, taking the first move again and again clears th
 }
 
 fn expect_first_moves_finish(take board: Board, limit: Size) {
-  var search = Search.new(board.streets, limit)
+  var search = FinishSearch.new(board.streets, limit)
   if not search.can_finish(board) {
     expect first_move(board, limit) is none
     return
   }
 
-  var seen = List<Board>(), is_meeting = true
+  var seen = List<Board>(), is_gathering = true
   while not board.is_clear() {
     expect not seen.has(board)
     seen.push(board)
@@ -206,11 +206,11 @@ fn expect_first_moves_finish(take board: Board, limit: Size) {
     expect board.allows(move)
 
     // Snow only follows strays, and only before anything else is done.
-    is_meeting = is_meeting
+    is_gathering = is_gathering
       and move is :walk(dancer, _)
       and is_stray(board, dancer)
       and board.after(move).frozen == board.frozen
-    expect is_meeting or is_in_scope(board, move)
+    expect is_gathering or is_in_scope(board, move)
     board = board.after(move)
   }
 
@@ -219,6 +219,6 @@ fn expect_first_moves_finish(take board: Board, limit: Size) {
 
 test "an empty town of any size has a finish with its par" (scale: Scale, number: u32) {
   puzzle = Puzzle.numbered(scale, number)
-  var search = Search.new(puzzle.streets, puzzle.par)
+  var search = FinishSearch.new(puzzle.streets, puzzle.par)
   expect search.can_finish(puzzle.start())
 }

@@ -1,7 +1,7 @@
 // What a hint says about a game. The search isn't trusted, so before a ribbon is named, all the
 // moves that further hints would give are played out under the real rules.
 import ./board { Board, Move, keeps_ground }
-import ./finish { Search, first_move }
+import ./finish { FinishSearch, first_move }
 import ./game { Game, Ribbon, ribbon_for }
 
 // A finish with at most `limit` dancers, and the ribbon that that many win.
@@ -33,7 +33,7 @@ pub fn Hint.new(game: Game) -> Hint {
 fn undos_for_gold(game: Game) -> Size {
   claim 1 <= result <= game.past.size
 
-  var search = Search.new(game.puzzle.streets, game.puzzle.par)
+  var search = FinishSearch.new(game.puzzle.streets, game.puzzle.par)
   for index, earlier in reverse game.past {
     if search.can_finish(earlier.value) { return game.past.size - index }
   }

@@ -3,6 +3,10 @@
 // While the cleared streets are all in one piece, spare dancers can walk anywhere in it. So the
 // search ignores where they stand, and only looks for an order in which to clear the streets. The
 // dancers' steps are filled in afterward.
+//
+// Hints have another search, in finish.stet, since a player's ground may be in several pieces. This
+// one only starts from an empty town. Its count of dancers decides which street plan a town's
+// number gives, and its moves are the demonstration, so it has to stay as it is when hints improve.
 import ./bit_sets { Corner, corners_of, has, max_streets, only }
 import ./board { Board, Move }
 import ./town { Junction, Street }
@@ -11,7 +15,7 @@ import ./town { Junction, Street }
 // case that junction's guard can go.
 data Stomp { street: Size, from: Junction, needs_helper: Bool }
 
-type Search {
+type SweepSearch {
   streets: List<Street>,
   corners: List<Corner>,
   troupe: Size,
@@ -28,8 +32,8 @@ pub fn find(streets: [Street]) -> List<Move> {
 
   // A guard on every junction and one helper can clear any town.
   for troupe in 1..=corners.size + 1 {
-    var search = Search { streets, corners, troupe }
-    if search.finish(0) { return choreograph(streets, troupe, search.order) }
+    var search = SweepSearch { streets, corners, troupe }
+    if search.complete_order(0) { return choreograph(streets, troupe, search.order) }
   }
 
   panic("the streets aren't connected")
@@ -39,26 +43,26 @@ fn needs_guard(corner: Corner, cleared: u64) -> Bool {
   (corner.streets & cleared) != 0 and (corner.streets & ~cleared) != 0
 }
 
-fn Search.guard_count(self, cleared: u64) -> Size {
+fn SweepSearch.guard_count(self, cleared: u64) -> Size {
   @corners.count(corner => needs_guard(corner, cleared))
 }
 
 // Tries to extend `order` until it has every street, and leaves it as it was if that can't be done.
-fn Search.finish(edit self, cleared: u64) -> Bool {
+fn SweepSearch.complete_order(edit self, cleared: u64) -> Bool {
   if @order.size == @streets.size { return true }
   if @seen.has(cleared) { return false }
   @seen.add(cleared)
 
   for stomp in @stomps_to_try(cleared) {
     @order.push(stomp)
-    if @finish(cleared | only(stomp.street)) { return true }
+    if @complete_order(cleared | only(stomp.street)) { return true }
     _ = @order.pop()
   }
 
   false
 }
 
-fn Search.stomps_to_try(self, cleared: u64) -> List<Stomp> {
+fn SweepSearch.stomps_to_try(self, cleared: u64) -> List<Stomp> {
   var stomps = @possible_stomps(cleared)
   latest = @order.last() else return stomps
 
@@ -73,7 +77,7 @@ fn Search.stomps_to_try(self, cleared: u64) -> List<Stomp> {
   if free is some(stomp) { [stomp] } else { stomps }
 }
 
-fn Search.possible_stomps(self, cleared: u64) -> List<Stomp> {
+fn SweepSearch.possible_stomps(self, cleared: u64) -> List<Stomp> {
   is_first = cleared == 0
   guards = if is_first { 1 } else { @guard_count(cleared) }
 

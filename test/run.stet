@@ -54,7 +54,7 @@ fn watch_a_city(terminal: net.Conn, edit screen: tui.Pane) {
 }
 
 fn ask_after_a_long_game(terminal: net.Conn, edit screen: tui.Pane) {
-  // Two dancers share a junction and one is in a dead end, so no meeting of the two strays wins
+  // Two dancers share a junction and one is in a dead end, so no gathering of the two strays wins
   // gold. One of those paces, and the hint has to try every board since.
   terminal.add("j    l  ljj  kkkk {"jk".repeat(500)}1".bytes)
   wait_for(terminal, edit screen, "Bramble is ready")

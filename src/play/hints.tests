@@ -40,7 +40,7 @@ test "a poor start can still win gold, with no undos" {
   expect player.follow_hints("gold").contains("1 gold")
 }
 
-test "dancers who are apart in the snow can meet, and win gold with no undos" {
+test "dancers who are apart in the snow can gather, and win gold with no undos" {
   (scale, number, keys, clear, streets, dancers) = each(
     (Scale.hamlet, 1, "  l ", 0, 9, 2),
     (Scale.village, 1, "   l j ", 1, 15, 3),
