@@ -53,6 +53,31 @@ pub fn FinishSearch.new(streets: [Street], limit: Size) -> FinishSearch {
   }
 }
 
+// Whether there's a finish from that board, which has to be of this town.
+pub fn FinishSearch.can_finish(edit self, board: Board) -> Bool { @beginning(board) is not none }
+
+// Returns the first move of a finish that has at most `limit` dancers.
+pub fn first_move(board: Board, limit: Size) -> Move? {
+  var search = FinishSearch.new(board.streets, limit)
+  match try search.beginning(board) {
+    :first_dancer(start) => :place(search.corners[start].junction)
+    :gains => search.move_to_gain(search.places(board), cleared_on(board))
+    :gathering(move) => move
+  }
+}
+
+// How a finish begins: with a dancer on an empty map, by gaining streets from where the dancers
+// stand, or else with that move toward a gathering.
+type Beginning = first_dancer(start: Size) | gains | gathering(Move)
+
+fn FinishSearch.beginning(edit self, board: Board) -> Beginning? {
+  if max(board.dancers.size, 1) > @limit { return none }
+  (places, cleared) = (@places(board), cleared_on(board))
+  if places.is_empty() { return :first_dancer(try @first_start()) }
+  if @is_winnable(@position(places, cleared)) { return :gains }
+  :gathering(try @move_to_gather(places, cleared))
+}
+
 fn FinishSearch.far_end(self, street: Size, near: Size) -> Size {
   (from, to) = @ends[street]
   if from == near { to } else { from }
@@ -76,14 +101,6 @@ fn cleared_on(board: Board) -> u64 {
   }
 
   cleared
-}
-
-// Whether there's a finish from that board, which has to be of this town.
-pub fn FinishSearch.can_finish(edit self, board: Board) -> Bool {
-  (places, cleared) = (@places(board), cleared_on(board))
-  if max(places.size, 1) > @limit { return false }
-  if places.is_empty() { return @first_start() is not none }
-  @is_winnable(@position(places, cleared)) or @move_to_gather(places, cleared) is not none
 }
 
 // Returns a junction from which the snowy town can be cleared.
@@ -201,26 +218,15 @@ fn FinishSearch.after(self, take position: Position, gain: Gain) -> Position {
   position
 }
 
-// Returns the first move of a finish that has at most `limit` dancers.
-//
-// It heads for the gain that takes the fewest moves to reach, of those that leave the town
-// winnable, or for such a gathering if there's no such gain. That one is then a move nearer, so
-// asking again after each move can't go round in circles.
-pub fn first_move(board: Board, limit: Size) -> Move? {
-  if max(board.dancers.size, 1) > limit { return none }
-  var search = FinishSearch.new(board.streets, limit)
-  (places, cleared) = (search.places(board), cleared_on(board))
-  if places.is_empty() {
-    return :place(search.corners[try search.first_start()].junction)
-  }
-
-  position = search.position(places, cleared)
-  if not search.is_winnable(copy position) { return search.move_to_gather(places, cleared) }
-
-  trips = search.trips(search.spare_dancers(places, cleared), places, cleared)
-  approaches = search.possible_gains(position).map(gain => search.approach(gain, places, trips))
+// Returns a move toward the gain that takes the fewest moves to reach, of those that leave the town
+// winnable. That one is then a move nearer, so asking again after each move can't go round in
+// circles.
+fn FinishSearch.move_to_gain(edit self, places: [Size], cleared: u64) -> Move? {
+  position = @position(places, cleared)
+  trips = @trips(@spare_dancers(places, cleared), places, cleared)
+  approaches = @possible_gains(position).map(gain => @approach(gain, places, trips))
   for approach in approaches.sorted_by(approach => approach.delay) {
-    if search.is_winnable(search.after(position, approach.gain)) { return approach.move }
+    if @is_winnable(@after(position, approach.gain)) { return approach.move }
   }
 
   none
@@ -234,9 +240,9 @@ fn FinishSearch.is_stray(self, dancer: Size, places: [Size], cleared: u64) -> Bo
     and places.count(place => place == places[dancer]) == 1
 }
 
-// Returns a move toward the nearest gathering that leaves the town winnable. The stray with the
-// shortest way to go moves. No other is in their way, or the two could swap goals for a gathering
-// that sorts earlier.
+// Returns a move toward the nearest gathering that leaves the town winnable, which is then a
+// move nearer. The stray with the shortest way to go moves. No other is in their way, or the two
+// could swap goals for a gathering that sorts earlier.
 fn FinishSearch.move_to_gather(edit self, places: [Size], cleared: u64) -> Move? {
   var gatherings = @gatherings(places, cleared)
   gatherings.sort_by(

@@ -1,5 +1,6 @@
-// What a hint says about a game. The search isn't trusted, so before a ribbon is named, all the
-// moves that further hints would give are played out under the real rules.
+// What a hint says about a game. The search isn't trusted, so before a ribbon is named, a whole
+// finish for it is played out under the real rules. Further hints give that finish's moves, unless
+// one of them turns to a better ribbon, whose own finish is then played out in the same way.
 import ./board { Board, Move, keeps_ground }
 import ./finish { FinishSearch, first_move }
 import ./game { Game, Ribbon, ribbon_for }
@@ -85,7 +86,7 @@ fn best_opening(board: Board, par: Size) -> Opening? {
   none
 }
 
-// Asks the search afresh for each move, just as further hints would.
+// Asks the search afresh for each move, as further hints do while they name the same ribbon.
 fn play_out(board: Board, limit: Size) -> List<Move> {
   claim is_played_out(result, board, limit)
 
@@ -111,7 +112,7 @@ fn safe_step(board: Board, limit: Size) -> Step? {
   Step { move, next: board.after(move) }
 }
 
-// It follows the hints, which leave one finish for a better if that comes up as strays meet.
+// It follows the hints, which leave one finish for a better if that comes up as strays gather.
 fn street_ahead(start: Board, par: Size) -> Size? {
   var board = copy start
   loop {
