@@ -1,14 +1,13 @@
 // What the screen shows, and what each key does.
 import extra/term_ui as ui
 import extra/tui { Key, Style }
-import ./app { App, Departure, Question, is_untouched }
-import ./board { Board, Move }
-import ./costumes { costumes }
+import ./app { App, is_untouched }
+import ./board { Board }
 import ./demo { Demo }
-import ./game { Game, Ribbon }
+import ./game { Ribbon }
 import ./help
-import ./hint { Hint }
-import ./map { Marks, ahead_mark, join_mark }
+import ./map { Marks }
+import ./messages
 import ./sidebar { alarm, muted, ribbon_color }
 import ./town { Direction }
 import ./traffic { Traffic }
@@ -146,7 +145,7 @@ fn show_game(app: App) {
     }
   })
 
-  message(advice(app), if app.is_asking() { alarm } else { Style {} })
+  message(messages.for_game(app), if app.is_asking() { alarm } else { Style {} })
   key_line([
     ("arrows", "move"),
     ("shift+arrow/HJKL", "run"),
@@ -187,24 +186,9 @@ fn show_demo(demo: Demo) {
     )
   })
 
-  message(commentary(demo), Style {})
+  message(messages.for_demo(demo), Style {})
   key_line([("space", if demo.is_paused { "play" } else { "pause" }), ("←/→", "step")])
   key_line([("esc", "back to your game"), ("q", "quit")])
-}
-
-fn commentary(demo: Demo) -> Text {
-  (some(dancer), some(purpose)) =
-    (demo.mover(), demo.purpose()) else return "The town's own troupe shows how it's done."
-  if demo.is_over() {
-    return "All clear with {demo.board.dancers.size} dancers, and no ground lost. Your turn!"
-  }
-
-  name = costumes[dancer].name
-  match purpose {
-    :joining => "{name} joins the dance."
-    :clearing => "{name} stomps a street clear."
-    :coming_to_help => "{name} is free, and hurries along the clear streets to help."
-  }
 }
 
 fn show_board(board: Board, par: Size, marks: Marks, below_troupe: fn()) {
@@ -245,78 +229,3 @@ fn key_line(keys: [(Str, Str)]) {
     }
   })
 }
-
-fn advice(app: App) -> Text {
-  if app.question is some(question) { return question_in_words(question) }
-  if app.game.board.is_clear() { return congratulations(app.game) }
-  if app.game.leak is some(leak) {
-    return "Leak! If this junction is left unguarded, snow takes back {streets(leak.lost.size)}, marked xxx. Press Enter to go anyway, or Esc to stay."
-  }
-
-  if app.hint is some(hint) { return wording(hint, app.game.board) }
-
-  match (app.notice, app.focus) {
-    (some(:no_street), _) => "No street goes that way."
-    (some(:nobody_left), _) => "The whole troupe is out on the streets already."
-    (some(:snow_followed), _) => "The snow closed in right behind. To keep a street clear, leave another dancer on guard where it meets the snow."
-    (some(:lost(count)), _) => "The snow took back {streets(count)}. Press u to undo."
-    (none, :cursor(_)) =>
-      "Choose a junction for {costumes[app.game.board.dancers.size].name}, and press Space."
-    (none, :leader(dancer)) => "{costumes[dancer].name} is ready to stomp."
-  }
-}
-
-fn question_in_words(question: Question) -> Text {
-  match question {
-    :depart(departure) =>
-      "Give up this dance, and {departure_in_words(departure)}?\nPress Enter to go, or Esc to stay."
-    :quit => "Quit the festival? Nothing is saved.\nPress Enter to quit, or Esc to stay."
-  }
-}
-
-table departure_in_words(departure: Departure) -> Str {
-  :restart   => "start this town again"
-  :next_town => "go to the next town"
-  :next_size => "go to a town of another size"
-}
-
-fn wording(hint: Hint, board: Board) -> Text {
-  way_back = "back with {hint.undos_for_gold.with_noun("undo", "undos")} for gold"
-  offer = hint.offer
-    else return "The hint sees no way to finish from here without losing ground.\nYou can go {way_back}."
-
-  alternative = if offer.ribbon is :gold { "" } else { ", or go {way_back}" }
-  point = if offer.street_ahead is none {
-    "and clears a street"
-  } else {
-    "to clear the street marked {ahead_mark} next"
-  }
-
-  "Hint for {offer.ribbon}: {move_in_words(offer.move(), board)}, {point}.\nPress Enter to make that move{alternative}."
-}
-
-fn move_in_words(move: Move, board: Board) -> Text {
-  name = costumes[board.mover(move)].name
-  match board.heading(move) {
-    none => "{name} joins at {join_mark}"
-    some(:north) => "{name} walks up"
-    some(:east) => "{name} walks right"
-    some(:south) => "{name} walks down"
-    some(:west) => "{name} walks left"
-  }
-}
-
-fn congratulations(game: Game) -> Text {
-  used = game.board.dancers.size
-  verdict = if used > game.puzzle.par {
-    "It can be done with {game.puzzle.par}."
-  } else if used == game.puzzle.par {
-    "That matches the town record."
-  } else {
-    "That beats the town record!"
-  }
-
-  "Spring has come to {game.puzzle.name}! You used {used.with_noun("dancer", "dancers")}.\n{verdict} Press Enter to dance on, or r to try again."
-}
-
-fn streets(count: Size) -> Text { count.with_noun("street", "streets") }
