@@ -1,30 +1,21 @@
-// What the screen shows, and what each key does.
+// Chooses which screen to show, and lays it out. Its keys are in keys.stet, and the words of its
+// message are in messages.stet.
 import extra/term_ui as ui
-import extra/tui { Key, Style }
+import extra/tui { Style }
 import ./app { App, is_untouched }
 import ./board { Board }
 import ./demo { Demo }
 import ./game { Ribbon }
 import ./help
+import ./keys
 import ./map { Marks }
 import ./messages
 import ./sidebar { alarm, muted, ribbon_color }
-import ./town { Direction }
 import ./traffic { Traffic }
 
 // The largest town needs this much room for its streets to show between its dancers.
 const min_columns = 76
 const min_rows = 20
-
-const demo_beat = 600ms
-
-// Each direction has an arrow, a letter and that letter's capital.
-table keys_for(direction: Direction) -> (Key, Key, Key) {
-  :north => (:up, :char('k'), :char('K'))
-  :east  => (:right, :char('l'), :char('L'))
-  :south => (:down, :char('j'), :char('J'))
-  :west  => (:left, :char('h'), :char('H'))
-}
 
 // This runs again after every key or timer, so change the state only inside a handler, such as
 // `if ui.is_pressed(…)` or `if ui.every(…)`.
@@ -45,22 +36,18 @@ pub fn show(edit app: App) {
       )
     } else if app.is_reading_help {
       help.show()
-      closing_keys: [Key; 4] = [:char(' '), :char('?'), :enter, :escape]
-      if closing_keys.any(key => ui.is_pressed(key)) { app.is_reading_help = false }
+      keys.handle_help(edit app)
     } else if app.demo is some(shown) {
       header(app)
       show_demo(shown)
-      if edit app.demo is some(demo) { handle_demo_keys(edit demo) }
-      if ui.is_pressed(:escape) or ui.is_pressed(:char('d')) { app.demo = none }
+      keys.handle_demo(edit app)
     } else {
       show_game(app)
       time_glance(edit app)
-      handle_game_keys(edit app)
+      keys.handle_game(edit app)
     }
 
-    if ui.is_pressed(:char('q')) {
-      if is_too_small { ui.quit() } else { app.ask_to_quit() }
-    }
+    keys.handle_quit(edit app, is_too_small)
   })
 
   if app.has_quit { ui.quit() }
@@ -75,44 +62,6 @@ fn time_glance(edit app: App) {
   // A frame may be held up for long, so it beats more slowly then.
   period = if Traffic.is_drawing() { 10ms } else { 1ms }
   if ui.every("drawn", period) and Traffic.has_been_quiet() { app.note_shown(ui.elapsed()) }
-}
-
-fn is_steered(direction: Direction) -> Bool {
-  (arrow, letter, _) = keys_for(direction)
-  ui.is_pressed(arrow) or ui.is_pressed(letter)
-}
-
-fn is_steered_with_shift(direction: Direction) -> Bool {
-  (arrow, _, capital) = keys_for(direction)
-  ui.is_pressed(arrow, mods: :shift) or ui.is_pressed(capital)
-}
-
-// Some terminals send Ctrl-H for it.
-fn is_backspace_pressed() -> Bool {
-  ui.is_pressed(:backspace) or ui.is_pressed(:char('h'), mods: :ctrl)
-}
-
-fn handle_game_keys(edit app: App) {
-  for direction in Direction.all {
-    if is_steered(direction) { app.steer(direction) }
-    if is_steered_with_shift(direction) { app.run(direction) }
-  }
-
-  for dancer, digit in "1234567".char_list() {
-    if ui.is_pressed(:char(digit)) { app.lead(dancer) }
-  }
-
-  if ui.is_pressed(:tab) { app.lead_next() }
-  if ui.is_pressed(:char(' ')) { app.call_dancer() }
-  if ui.is_pressed(:char('i')) { app.ask_for_hint() }
-  if ui.is_pressed(:enter) { app.confirm(ui.elapsed()) }
-  if ui.is_pressed(:escape) { app.cancel() }
-  if ui.is_pressed(:char('u')) or is_backspace_pressed() { app.undo() }
-  if ui.is_pressed(:char('d')) { app.start_demo() }
-  if ui.is_pressed(:char('?')) { app.open_help() }
-  if ui.is_pressed(:char('r')) { app.ask_to_depart(:restart) }
-  if ui.is_pressed(:char('n')) { app.ask_to_depart(:next_town) }
-  if ui.is_pressed(:char('s')) { app.ask_to_depart(:next_size) }
 }
 
 fn marks_for(app: App) -> Marks {
@@ -164,20 +113,6 @@ fn show_game(app: App) {
   ])
 }
 
-fn handle_demo_keys(edit demo: Demo) {
-  if not demo.is_paused and not demo.is_over() and ui.every("beat", demo_beat) { demo.step() }
-  if ui.is_pressed(:char(' ')) { demo.is_paused = not demo.is_paused }
-  if is_steered(:east) {
-    demo.is_paused = true
-    demo.step()
-  }
-
-  if is_steered(:west) {
-    demo.is_paused = true
-    demo.step_back()
-  }
-}
-
 fn show_demo(demo: Demo) {
   show_board(demo.board, demo.puzzle.par, Marks { leader: demo.mover() }, () => {
     ui.label("DEMONSTRATION", style: Style { bold: true })
@@ -216,9 +151,9 @@ fn message(text: Str, style: Style) {
   ui.column(height: :fixed(2), padding: (1, 0), () => ui.text(text, style: style))
 }
 
-fn key_line(keys: [(Str, Str)]) {
+fn key_line(entries: [(Str, Str)]) {
   ui.row(gap: 2, padding: (1, 0), () => {
-    for (key, action) in keys {
+    for (key, action) in entries {
       ui.styled_text(
         [
           tui.Run { text: key, style: Style { bold: true } },
