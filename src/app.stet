@@ -35,7 +35,8 @@ pub type App {
   pub readonly question: Question? = none,
   pub readonly hint: Hint? = none,
   // Since when the leak, the question or the ribbon has been on the screen, or none if it's yet to
-  // be drawn. Times are counted from the start of the program.
+  // be drawn. Times are counted from the start of the program, and glance.stet says how they're
+  // set.
   pub readonly shown_at: Duration? = none,
   // The best ribbon for each town that's been cleared.
   pub readonly ribbons: Map<(Scale, u32), Ribbon> = Map(),

@@ -8,7 +8,7 @@ import terminal
 import extra/term_ui as ui
 import ./app { App }
 import ./generate { Scale }
-import ./traffic { Traffic, Watch, WatchedScreen }
+import ./glance { Traffic, Watch, WatchedScreen }
 import ./view
 
 // Stomp Winter Out of Town: a puzzle about clearing streets of snow that keeps creeping back.

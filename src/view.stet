@@ -6,12 +6,12 @@ import ./app { App, is_untouched }
 import ./board { Board }
 import ./demo { Demo }
 import ./game { Ribbon }
+import ./glance
 import ./help
 import ./keys
 import ./map { Marks }
 import ./messages
 import ./sidebar { alarm, muted, ribbon_color }
-import ./traffic { Traffic }
 
 // The largest town needs this much room for its streets to show between its dancers.
 const min_columns = 76
@@ -43,7 +43,7 @@ pub fn show(edit app: App) {
       keys.handle_demo(edit app)
     } else {
       show_game(app)
-      time_glance(edit app)
+      glance.note_once_shown(edit app)
       keys.handle_game(edit app)
     }
 
@@ -51,17 +51,6 @@ pub fn show(edit app: App) {
   })
 
   if app.has_quit { ui.quit() }
-}
-
-// The clock is read once for a whole run of keys, and their frame is only sent afterward. So a
-// leak, a question or a ribbon is timed from the first beat of a timer at which the terminal has
-// taken every frame, and no keys that were typed before then are left to read.
-fn time_glance(edit app: App) {
-  if not app.needs_a_glance() or app.shown_at is not none { return }
-
-  // A frame may be held up for long, so it beats more slowly then.
-  period = if Traffic.is_drawing() { 10ms } else { 1ms }
-  if ui.every("drawn", period) and Traffic.has_been_quiet() { app.note_shown(ui.elapsed()) }
 }
 
 fn marks_for(app: App) -> Marks {

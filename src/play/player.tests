@@ -6,7 +6,7 @@ import ../app { App }
 import ../board { Move }
 import ../costumes { costumes }
 import ../generate { Scale }
-import ../traffic { Traffic, Watch }
+import ../glance { Traffic, Watch }
 import ../view
 import ./way { Way }
 
