@@ -54,27 +54,30 @@ pub fn FinishSearch.new(streets: [Street], limit: Size) -> FinishSearch {
 }
 
 // Whether there's a finish from that board, which has to be of this town.
-pub fn FinishSearch.can_finish(edit self, board: Board) -> Bool { @beginning(board) is not none }
+pub fn FinishSearch.can_finish(edit self, board: Board) -> Bool {
+  @beginning(@places(board), cleared_on(board)) is not none
+}
 
 // Returns the first move of a finish that has at most `limit` dancers.
 pub fn first_move(board: Board, limit: Size) -> Move? {
   var search = FinishSearch.new(board.streets, limit)
-  match try search.beginning(board) {
+  (places, cleared) = (search.places(board), cleared_on(board))
+  match try search.beginning(places, cleared) {
     :first_dancer(start) => :place(search.corners[start].junction)
-    :gains => search.move_to_gain(search.places(board), cleared_on(board))
+    :gains(position) => search.move_to_gain(position, places)
     :gathering(move) => move
   }
 }
 
 // How a finish begins: with a dancer on an empty map, by gaining streets from where the dancers
 // stand, or else with that move toward a gathering.
-type Beginning = first_dancer(start: Size) | gains | gathering(Move)
+type Beginning = first_dancer(start: Size) | gains(Position) | gathering(Move)
 
-fn FinishSearch.beginning(edit self, board: Board) -> Beginning? {
-  if max(board.dancers.size, 1) > @limit { return none }
-  (places, cleared) = (@places(board), cleared_on(board))
+fn FinishSearch.beginning(edit self, places: [Size], cleared: u64) -> Beginning? {
+  if max(places.size, 1) > @limit { return none }
   if places.is_empty() { return :first_dancer(try @first_start()) }
-  if @is_winnable(@position(places, cleared)) { return :gains }
+  position = @position(places, cleared)
+  if @is_winnable(copy position) { return :gains(position) }
   :gathering(try @move_to_gather(places, cleared))
 }
 
@@ -221,9 +224,8 @@ fn FinishSearch.after(self, take position: Position, gain: Gain) -> Position {
 // Returns a move toward the gain that takes the fewest moves to reach, of those that leave the town
 // winnable. That one is then a move nearer, so asking again after each move can't go round in
 // circles.
-fn FinishSearch.move_to_gain(edit self, places: [Size], cleared: u64) -> Move? {
-  position = @position(places, cleared)
-  trips = @trips(@spare_dancers(places, cleared), places, cleared)
+fn FinishSearch.move_to_gain(edit self, position: Position, places: [Size]) -> Move? {
+  trips = @trips(@spare_dancers(places, position.cleared), places, position.cleared)
   approaches = @possible_gains(position).map(gain => @approach(gain, places, trips))
   for approach in approaches.sorted_by(approach => approach.delay) {
     if @is_winnable(@after(position, approach.gain)) { return approach.move }
